@@ -1,0 +1,15 @@
+# Notes
+
+## Open questions about the spec
+- **When is a version published?** The spec has a review, and also says that proposals always make a new version. Here a proposal waits for its review, and approving it publishes the next version. A rejected proposal makes none. A retraction has no review, and publishes at once.
+- **May someone approve their own proposal?** Here they may, so that a team of one can work. The history names both the proposer and the approver.
+- **Who shares a vocabulary?** Here it belongs to one team. People from other teams get it by being added as members, or through one of the team's keys.
+
+## What must always hold
+1. The ranks in a version run from zero upward, with no gaps or repeats.
+2. Each merge's inputs are base bytes, or tokens that merges of lower rank make.
+3. No two merges in a version make the same token.
+4. A version that I've pinned never changes. Every approved proposal and every retraction makes a new one.
+5. A retraction takes out only the merge that I named and, if I asked for it, those that depend on it. The rest keep their order.
+6. The history says who added and who retracted each merge.
+7. Nobody outside my team sees or changes its vocabularies, and a script's key only fetches published versions.
