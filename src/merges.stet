@@ -1,0 +1,77 @@
+// The rules of one merge table. A table is a list, and a merge's rank is its position there, so
+// ranks can't have gaps or repeats.
+import json { Json }
+import sql { Row }
+import ./tokens { Token }
+
+pub data Merge { left: Token, right: Token }
+pub Merge is Json
+pub Merge is Row
+
+// Returns the token that this merge makes.
+pub fn Merge.token(self) -> Token {
+  claim result.bytes == bytes_made_by(self)
+
+  Token { bytes: @left.bytes + @right.bytes }
+}
+
+// ## The rules
+
+pub spec fn bytes_made_by(merge: Merge) -> [u8] { merge.left.bytes + merge.right.bytes }
+
+pub spec fn makes(merges: [Merge], token: [u8]) -> Bool {
+  any merge in merges { bytes_made_by(merge) == token }
+}
+
+// A token exists if it's a base byte, or one of the merges makes it.
+pub spec fn exists_after(merges: [Merge], token: [u8]) -> Bool {
+  token.size == 1 or makes(merges, token)
+}
+
+pub spec fn may_follow(earlier: [Merge], merge: Merge) -> Bool {
+  exists_after(earlier, merge.left.bytes)
+    and exists_after(earlier, merge.right.bytes)
+    and not makes(earlier, bytes_made_by(merge))
+}
+
+// Each merge's inputs exist before it, and no two merges make the same token.
+pub spec fn is_sound(merges: [Merge]) -> Bool {
+  every rank in 0..merges.size { may_follow(merges[..rank], merges[rank]) }
+}
+
+// ## Checking a table
+
+pub type Problem = unknown_input | duplicate_token
+
+// The merge at `rank` uses `token` before it exists, or makes it a second time.
+pub data Fault { rank: Size, problem: Problem, token: Token }
+
+// Returns the fault of the lowest rank, if the table has one.
+pub fn first_fault(merges: [Merge]) -> Fault? {
+  claim (result is none) == is_sound(merges)
+  claim if result is some(fault) {
+    fault.rank < merges.size
+      and is_sound(merges[..fault.rank])
+      and not may_follow(merges[..fault.rank], merges[fault.rank])
+  }
+
+  var made = Set<List<u8>>()
+  for rank, merge in merges {
+    invariant is_sound(merges[..rank])
+    invariant every bytes: List<u8> { made.has(bytes) == makes(merges[..rank], bytes) }
+
+    if merge.left.bytes.size != 1 and not made.has(merge.left.bytes) {
+      return Fault { rank, problem: :unknown_input, token: merge.left }
+    }
+
+    if merge.right.bytes.size != 1 and not made.has(merge.right.bytes) {
+      return Fault { rank, problem: :unknown_input, token: merge.right }
+    }
+
+    token = merge.token()
+    if made.has(token.bytes) { return Fault { rank, problem: :duplicate_token, token } }
+    made.add(token.bytes)
+  }
+
+  none
+}
