@@ -1,5 +1,7 @@
 // The rules of one merge table. A table is a list, and a merge's rank is its position there, so
 // ranks can't have gaps or repeats.
+part proofs/merges
+
 import json { Json }
 import sql { Row }
 import ./tokens { Token }
@@ -74,4 +76,69 @@ pub fn first_fault(merges: [Merge]) -> Fault? {
   }
 
   none
+}
+
+// ## Dependents
+
+// Whether `token` is `piece`, or is made from it through any number of merges.
+pub spec fn is_built_from(merges: [Merge], token: [u8], piece: [u8]) -> Bool {
+  decreases token.size
+
+  token == piece or any merge in merges {
+    bytes_made_by(merge) == token
+      and (is_built_from(merges, merge.left.bytes, piece)
+        or is_built_from(merges, merge.right.bytes, piece))
+  }
+}
+
+pub spec fn depends_on(merges: [Merge], merge: Merge, piece: [u8]) -> Bool {
+  bytes_made_by(merge) != piece and is_built_from(merges, bytes_made_by(merge), piece)
+}
+
+// Returns the bytes of `piece`, and of each token that's built from it.
+pub fn tokens_built_from(merges: [Merge], piece: Token) -> Set<List<u8>> {
+  proved require is_sound(merges)
+  claim every merge in merges {
+    result.has(bytes_made_by(merge)) == is_built_from(merges, bytes_made_by(merge), piece.bytes)
+  }
+
+  var built = Set<List<u8>>()
+  built.add(piece.bytes)
+  for rank, merge in merges {
+    invariant every bytes: List<u8> {
+      built.has(bytes)
+        == (bytes == piece.bytes
+          or (makes(merges[..rank], bytes) and is_built_from(merges, bytes, piece.bytes)))
+    }
+
+    proof built_from_inputs(merges, rank, piece.bytes)
+    if built.has(merge.left.bytes) or built.has(merge.right.bytes) {
+      built.add(merge.token().bytes)
+    }
+  }
+
+  built
+}
+
+pub data Ranked { rank: Size, merge: Merge }
+
+// Returns the merges that depend on `piece`, directly or through others, in order of rank.
+pub fn dependents_of(merges: [Merge], piece: Token) -> List<Ranked> {
+  proved require is_sound(merges)
+  claim result.map(each => each.merge)
+    == merges.filter(merge => depends_on(merges, merge, piece.bytes))
+  claim every each in result { merges.get(each.rank) == some(each.merge) }
+
+  built = tokens_built_from(merges, piece)
+  var dependents = List<Ranked>()
+  for rank, merge in merges {
+    invariant dependents.map(each => each.merge)
+      == merges[..rank].filter(earlier => depends_on(merges, earlier, piece.bytes))
+    invariant every each in dependents { merges.get(each.rank) == some(each.merge) }
+
+    token = merge.token()
+    if token != piece and built.has(token.bytes) { dependents.push(Ranked { rank, merge }) }
+  }
+
+  dependents
 }

@@ -20,8 +20,19 @@ test fault_in {
   "th+e"              => "unknown_input th at 0"
   "t+he"              => "unknown_input he at 0"
   "th+e t+h"          => "unknown_input th at 0"
-  "+a"                => "unknown_input  at 0"
   "t+h t+h"           => "duplicate_token th at 1"
   "t+h h+e th+e t+he" => "duplicate_token the at 3"
   "t+h t+h x+yz"      => "duplicate_token th at 1"
+}
+
+fn dependents_in(text: Str, token: Str) -> List<Int> {
+  dependents_of(merges_of(text), token_of(token)).map(dependent => Int(dependent.rank))
+}
+
+test dependents_in {
+  "t+h i+n", "th"                  => []
+  "t+h th+e i+n w+th", "th"        => [1, 3]
+  "t+h th+e the+n then+then", "th" => [1, 2, 3]
+  "t+h th+e the+n", "the"          => [2]
+  "t+h h+e t+he", "th"             => []  // "the" begins with "th", but isn't made from it.
 }

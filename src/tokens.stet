@@ -4,7 +4,7 @@ import codec
 
 pub const max_bytes = 1024
 
-pub data Token { bytes: List<u8> }
+pub data Token { bytes: List<u8> } where bytes.size >= 1
 
 pub Token is Shown {
   fn text(self) -> Text { codec.hex(@bytes) }

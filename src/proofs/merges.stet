@@ -1,0 +1,24 @@
+part of merges
+
+// No other merge makes the same token, so that token is built from whatever this merge's inputs
+// are.
+proof fn built_from_inputs(merges: [Merge], rank: Int, piece: [u8]) {
+  require is_sound(merges), 0 <= rank < merges.size
+
+  claim is_built_from(merges, bytes_made_by(merges[rank]), piece)
+    == (bytes_made_by(merges[rank]) == piece
+      or is_built_from(merges, merges[rank].left.bytes, piece)
+      or is_built_from(merges, merges[rank].right.bytes, piece))
+
+  no_token_is_made_twice(merges)
+}
+
+pub proof fn no_token_is_made_twice(merges: [Merge]) {
+  require is_sound(merges)
+
+  claim every later in 0..merges.size {
+    every earlier in 0..later {
+      bytes_made_by(merges[earlier]) != bytes_made_by(merges[later])
+    }
+  }
+}
