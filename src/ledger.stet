@@ -1,7 +1,13 @@
 // Every version of one vocabulary. The ledger lists each merge that was ever published, with the
 // versions that added and retracted it. A version's table is the merges that were in force then.
+part proofs/ledger
+
 import sql { Row }
-import ./merges { Fault, Merge, first_fault, is_sound }
+import ./merges {
+  Fault, Merge, Ranked, bytes_made_by, dependents_of, depends_on, first_fault, is_built_from,
+  is_sound, makes, sound_without, tokens_built_from, without,
+}
+import ./tokens { Token }
 
 pub data Entry { merge: Merge, added_in: Int, retracted_in: Int? = none }
 pub Entry is Row
@@ -48,10 +54,22 @@ pub type Ledger { pub readonly latest: Int = 0, pub readonly entries: List<Entry
     }
   }
 
+  // History isn't rewritten. An entry stays, and so do the versions that it names.
+  claim every method {
+    @entries.size >= (old @entries).size and every at, was in old @entries {
+      @entries[at].merge == was.merge
+        and @entries[at].added_in == was.added_in
+        and (was.retracted_in is none or @entries[at].retracted_in == was.retracted_in)
+    }
+  }
+
 pub spec fn Ledger.current(self) -> [Merge] { table_of(@entries, @latest) }
 
 // Returns the ledger that has these entries, or none if they break its rules.
 pub fn Ledger.of(latest: Int, take entries: List<Entry>) -> Ledger? {
+  claim (result is not none)
+    == (is_sound(table_of(old entries, latest))
+      and every entry in old entries { entry.is_settled_by(latest) })
   claim if result is some(ledger) { ledger.latest == latest and ledger.entries == old entries }
 
   if not entries.all(entry => entry.is_settled_by(latest)) { return none }
@@ -86,19 +104,56 @@ pub fn Ledger.add(edit self, added: [Merge]) {
   @latest = version
 }
 
-// ## Lemmas
+pub type Refusal = not_in_table | has_dependents(List<Ranked>)
 
-proof fn appending(entries: [Entry], latest: Int, added: [Merge], new_entries: [Entry]) {
-  require every entry in entries { entry.is_settled_by(latest) }
-  require new_entries.size == added.size
-  require every at, entry in new_entries {
-    entry.merge == added[at] and entry.added_in == latest + 1 and entry.retracted_in is none
+// Returns why the merge that makes `token` can't be retracted, if it can't.
+pub fn Ledger.refusal_to_retract(self, token: Token, with_dependents: Bool) -> Refusal? {
+  spec dependents = @current().filter(merge => depends_on(@current(), merge, token.bytes))
+  claim (result is some(:not_in_table)) == not makes(@current(), token.bytes)
+  claim (result is none)
+    == (makes(@current(), token.bytes) and (with_dependents or dependents.is_empty()))
+  claim if result is some(:has_dependents(listed)) {
+    listed.map(each => each.merge) == dependents
+      and every each in listed { @current().get(each.rank) == some(each.merge) }
   }
 
-  claim table_of(entries + new_entries, latest + 1) == table_of(entries, latest) + added
-  claim every version: Int {
-    if version <= latest {
-      table_of(entries + new_entries, version) == table_of(entries, version)
-    }
+  current = table_at(@entries, @latest)
+  if not current.any(merge => merge.token() == token) { return :not_in_table }
+  if with_dependents { return none }
+
+  listed = dependents_of(current, token)
+  if listed.is_empty() { none } else { :has_dependents(listed) }
+}
+
+// Publishes a version without the merge that makes `token`, or fails with a Refusal. The merges
+// that are left move down to fill the ranks.
+pub fn Ledger.retract(edit self, token: Token, with_dependents: Bool) {
+  spec was = (old self).current()
+  claim succeeds
+    == (makes(was, token.bytes)
+      and (with_dependents or every merge in was { not depends_on(was, merge, token.bytes) }))
+  claim if succeeds {
+    @latest == old @latest + 1 and @current() == without(was, token.bytes)
   }
+
+  claim if fails { identical(self, old self) }
+
+  // Nobody loses a second merge unless they asked to.
+  claim if succeeds and not with_dependents {
+    every merge in was { bytes_made_by(merge) == token.bytes or @current().has(merge) }
+  }
+
+  if @refusal_to_retract(token, with_dependents) is some(refusal) { fail refusal }
+
+  version = @latest + 1
+  lost = tokens_built_from(table_at(@entries, @latest), token)
+  marked = @entries.map(entry => {
+    is_lost = entry.is_in(@latest) and lost.has(entry.merge.token().bytes)
+    Entry { ..entry, retracted_in: if is_lost { version } else { entry.retracted_in } }
+  })
+
+  proof marking(@entries, @latest, token.bytes, marked)
+  proof sound_without(was, token.bytes)
+  @entries = marked
+  @latest = version
 }

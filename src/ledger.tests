@@ -1,4 +1,4 @@
-import ./merges { merges_of }
+import ./merges { merges_of, token_of }
 
 test "each addition makes a version, and leaves the earlier ones" {
   var ledger = Ledger {}
@@ -24,4 +24,103 @@ test "entries that break a rule don't make a ledger" {
   expect Ledger.of(2, [Entry { merge: th, added_in: 1, retracted_in: 2 }, second]) is none
   expect Ledger.of(1, [Entry { merge: th, added_in: 2 }]) is none
   expect Ledger.of(1, [Entry { merge: th, added_in: 1, retracted_in: 2 }]) is none
+}
+
+fn ledger_of(text: Str) -> Ledger {
+  var ledger = Ledger {}
+  ledger.add(merges_of(text))
+  ledger
+}
+
+test "a retraction renumbers the later ranks, in a new version" {
+  var ledger = ledger_of("t+h i+n th+e")
+  ledger.retract(token_of("in"), false)
+  expect table_at(ledger.entries, 2) == merges_of("t+h th+e")
+  expect table_at(ledger.entries, 1) == merges_of("t+h i+n th+e")
+}
+
+test "dependents are listed, unless they're to go too" {
+  var ledger = ledger_of("t+h i+n th+e the+n")
+  expect ledger.retract(token_of("th"), false) fails :has_dependents([
+    Ranked { rank: 2, .. },
+    Ranked { rank: 3, .. },
+  ])
+  ledger.retract(token_of("th"), true)
+  expect table_at(ledger.entries, 2) == merges_of("i+n")
+}
+
+test "a base byte can't be retracted, and nor can a merge that has gone" {
+  var ledger = ledger_of("t+h i+n")
+  ledger.retract(token_of("in"), false)
+  expect ledger.retract(token_of(each("t", "in", "xy")), true) fails :not_in_table
+}
+
+test "a retracted token can be made again in another way" {
+  var ledger = ledger_of("t+h h+e th+e")
+  ledger.retract(token_of("the"), false)
+  ledger.add(merges_of("t+he"))
+  ledger.retract(token_of("th"), false)
+  expect table_at(ledger.entries, 4) == merges_of("h+e t+he")
+  expect ledger.entries.map(entry => entry.retracted_in else 0) == [4, 0, 2, 0]
+}
+
+// ## A plain model
+// It's written from the spec alone, and keeps a whole copy of each version.
+
+type Rule = (Text, Text)
+
+fn breaks_no_rule(rules: [Rule]) -> Bool {
+  var known: List<Text> = ["a", "b"]
+  for (left, right) in rules {
+    if not known.has(left) or not known.has(right) or known.has(left + right) { return false }
+    known.push(left + right)
+  }
+
+  true
+}
+
+// Takes out a token's merge, and then each merge that's left without one of its inputs.
+fn model_without(rules: [Rule], token: Str) -> List<Rule> {
+  var kept = List<Rule>()
+  for rule in rules {
+    if rule.0 + rule.1 != token and breaks_no_rule(kept + [rule]) { kept.push(rule) }
+  }
+
+  kept
+}
+
+// A number picks one of the tokens that have been tried so far, so steps often build on each other.
+type Step = add(u8, u8) | retract(u8, Bool)
+
+test "a ledger agrees with a copy of each version" (steps: List<Step>) {
+  var ledger = Ledger {}, versions: List<List<Rule>> = [[]], tried: List<Text> = ["a", "b"]
+  for step in steps {
+    var next = copy versions[versions.size - 1], is_allowed = false, is_done = true
+    match step {
+      :add(first, second) => {
+        (left, right) = (tried[first % tried.size], tried[second % tried.size])
+        if left.size + right.size > tokens.max_bytes { continue }
+        tried.push_unique(left + right)
+        next.push((left, right))
+        is_allowed = breaks_no_rule(next)
+        ledger.add(merges_of("{left}+{right}")) catch _ { is_done = false }
+      }
+      :retract(pick, with_dependents) => {
+        token = tried[pick % tried.size]
+        size_before = next.size
+        next = model_without(next, token)
+        is_allowed = next.size == size_before - 1 or (with_dependents and next.size < size_before)
+        ledger.retract(token_of(token), with_dependents) catch _ { is_done = false }
+      }
+    }
+
+    expect is_done == is_allowed
+    if is_allowed { versions.push(next) }
+  }
+
+  expect ledger.latest == versions.size - 1
+  for number, rules in versions {
+    expect table_at(ledger.entries, number)
+      == merges_of(rules.map(rule => "{rule.0}+{rule.1}").join(" "))
+  }
 }

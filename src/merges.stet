@@ -95,6 +95,11 @@ pub spec fn depends_on(merges: [Merge], merge: Merge, piece: [u8]) -> Bool {
   bytes_made_by(merge) != piece and is_built_from(merges, bytes_made_by(merge), piece)
 }
 
+// The table that's left when `piece` and all that's built from it have been taken out.
+pub spec fn without(merges: [Merge], piece: [u8]) -> [Merge] {
+  merges.filter(merge => not is_built_from(merges, bytes_made_by(merge), piece))
+}
+
 // Returns the bytes of `piece`, and of each token that's built from it.
 pub fn tokens_built_from(merges: [Merge], piece: Token) -> Set<List<u8>> {
   proved require is_sound(merges)

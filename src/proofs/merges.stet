@@ -22,3 +22,22 @@ pub proof fn no_token_is_made_twice(merges: [Merge]) {
     }
   }
 }
+
+pub proof fn sound_without(merges: [Merge], piece: [u8]) {
+  require is_sound(merges)
+
+  claim is_sound(without(merges, piece))
+
+  sound_start_without(merges, merges.size, piece)
+}
+
+proof fn sound_start_without(merges: [Merge], count: Int, piece: [u8]) {
+  require is_sound(merges), 0 <= count <= merges.size
+
+  claim is_sound(merges[..count].filter(merge => not is_built_from(merges, bytes_made_by(merge), piece)))
+
+  if count > 0 {
+    sound_start_without(merges, count - 1, piece)
+    built_from_inputs(merges, count - 1, piece)
+  }
+}
