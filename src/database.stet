@@ -2,6 +2,7 @@
 import server/db
 import server/idempotency_sql
 import server/members_sql
+import server/owned
 import server/session_sql
 
 pub type Migrations {}
@@ -14,5 +15,7 @@ pub Migrations is db.Schema {
     idempotency_sql.create_table,
     members_sql.create_table,
     session_sql.create_table,
+    owned.create_memberships_table,
+    db.step("create_team", "create table team (id text primary key, name text not null)"),
   ]
 }

@@ -11,9 +11,11 @@ import server/session { Sessions }
 import server/session_sql
 import ./accounts
 import ./database
+import ./teams
 
 fn add_routes(edit router: http.Router<Text>) {
   accounts.add_routes(edit router)
+  teams.add_routes(edit router)
   router.health("/healthz", () => true)
 }
 
@@ -27,7 +29,9 @@ fn main() {
   // Check the settings first, since a migration can't be undone.
   http_config.validate(host)
 
-  var opened = db.open_from_settings(db.all_serializable())
+  // Admitting a member locks their team, so one team's writes take turns. At serializable, a long
+  // publication could conflict with other teams' writes and have to start again.
+  var opened = db.open_from_settings(db.all_read_committed())
   opened.migrate<database.Migrations>()
 
   cores.each(config.core_count(port), _ => {

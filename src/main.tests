@@ -1,20 +1,5 @@
-// These tests run the real server beside an empty database, on a simulated network and clock.
-import keys { FakeKeys }
+// Scenes run the real server beside an empty database, on a simulated network and clock.
 import server/db { Schema }
-import server/scenarios { anonymous }
 import server/test_db
 
-with scenarios
-
-// The test database accepts any client, so its password is empty.
-with Keys, KeyChecks = FakeKeys.with_keys([("DATABASE_URL", "".bytes)])
-
-fn with_server(scene: fn()) { test_db.run(main, database.Migrations.steps, scene) }
-
-test "a name can only be taken once" {
-  with_server(() => {
-    login = `{"name":"ann","password":"a long password"}`
-    expect anonymous().post("/accounts", login).text_at("name") == "ann"
-    expect anonymous().post("/accounts", login).status() == 409
-  })
-}
+pub fn with_server(scene: fn()) { test_db.run(main, database.Migrations.steps, scene) }

@@ -34,7 +34,9 @@ pub proof fn sound_without(merges: [Merge], piece: [u8]) {
 proof fn sound_start_without(merges: [Merge], count: Int, piece: [u8]) {
   require is_sound(merges), 0 <= count <= merges.size
 
-  claim is_sound(merges[..count].filter(merge => not is_built_from(merges, bytes_made_by(merge), piece)))
+  claim is_sound(
+    merges[..count].filter(merge => not is_built_from(merges, bytes_made_by(merge), piece))
+  )
 
   if count > 0 {
     sound_start_without(merges, count - 1, piece)

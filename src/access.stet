@@ -1,0 +1,81 @@
+// Who is calling, and which rows they may reach. A statement takes each table from one of these
+// functions, and the library adds the team's condition, so a handler can't forget it.
+import error
+import json { Json }
+import sql { Row }
+import server/db { Tx }
+import server/http { SignedIn }
+import server/members_sql { MemberName }
+import server/owned
+import server/row_ids { Id }
+import server/tables { Admits, OfTenant }
+import server/verbs
+
+// ## Callers
+
+// From least to most trusted. A reader only looks, a researcher also changes vocabularies, and an
+// owner also manages the team.
+pub type Role = reader | researcher | owner
+pub Role is Json
+pub Role is Row
+
+data Membership is Row { role: Role }
+pub type Seats = tables.Seats<Membership>
+
+// A member of the team in the path, whose role is at least `least`. Anyone outside the team
+// gets 404.
+pub check InTeam<least> { team: owned.Tenant, pub readonly id: Text, role: Role }
+
+pub type Reader = InTeam<0>
+pub type Researcher = InTeam<1>
+pub type Owner = InTeam<2>
+
+data TeamPath { team: Text }
+
+pub InTeam<least> is verbs.Caller<Text> {
+  checks = Role.all.filter(role => Int(role) < least).map(role => role.name)
+
+  fn admit(take by: SignedIn<Text>, given: TeamPath, edit tx: Tx) -> InTeam<least> {
+    (team, membership) = Seats.admit_in(edit tx, by.owner(), given.team)
+    if Int(membership.role) < least {
+      fail error.forbidden("your role doesn't allow that", code: "role")
+    }
+
+    InTeam { team, id: by.id, role: membership.role }
+  }
+
+  fn rank(self) -> Int { Int(@role) }
+}
+
+// ## Teams and their members
+
+pub type Teams {}
+
+Teams is tables.OfTenant {
+  name = "team"
+  tenant_column = "id"
+}
+
+pub Teams is row_ids.Table {
+  fn column() -> row_ids.Column { Teams.whole().ids_in("id") }
+}
+
+// Makes a team that the caller owns, and returns its table, for the team's own row.
+pub fn new_team(edit tx: Tx, caller: SignedIn<Text>) -> sql.Writable<Teams> {
+  Teams.writable(owned.create_tenant(edit tx, caller.owner(), Role.owner.name))
+}
+
+pub fn teams_of(caller: SignedIn<Text>) -> sql.Rows<Teams> {
+  Teams.readable_in(Seats.tenants_of(caller.owner()))
+}
+
+pub data Teammate is Json, Row { name: Text, role: Role }
+
+pub fn teammates<least>(member: InTeam<least>) -> sql.Rows<Teammate> {
+  """
+    select person.name, seat.role from {Seats.readable(member.team)} seat
+    join {members_sql.member_names()} person on person.id = seat.who
+    """
+}
+
+pub fn seats(owner: Owner) -> sql.Writable<Seats> { Seats.writable(owner.team) }

@@ -1,0 +1,31 @@
+import json
+import server/scenarios { TestClient, anonymous, as_user }
+import ./main { with_server }
+
+with scenarios
+
+fn login_of(name: Str, password: Str = "a long password") -> Text {
+  json.object().put("name", name).put("password", password).finish()
+}
+
+pub fn sign_up(name: Str) -> TestClient {
+  as_user(name).with_login(anonymous().post("/accounts", login_of(name)))
+}
+
+test "a name can only be taken once" {
+  with_server(() => {
+    expect anonymous().post("/accounts", login_of("ann")).text_at("name") == "ann"
+    expect anonymous().post("/accounts", login_of("ann")).status() == 409
+  })
+}
+
+test "a session needs the password, and ends at logout" {
+  with_server(() => {
+    _ = sign_up("ann")
+    expect anonymous().post("/login", login_of("ann", "a wrong password")).status() == 401
+    ann = as_user("ann").with_login(anonymous().post("/login", login_of("ann")))
+    expect ann.get("/teams").status() == 200
+    expect ann.post("/logout", "").status() == 204
+    expect ann.get("/teams").status() == 401
+  })
+}
