@@ -13,3 +13,7 @@
 5. A retraction takes out only the merge that I named and, if I asked for it, those that depend on it. The rest keep their order.
 6. The history says who added and who retracted each merge.
 7. Nobody outside my team sees or changes its vocabularies, and a script's key only fetches published versions.
+
+## Other rules
+- A team always has an owner, so its last one can't leave or step down.
+- An owner adds people by their exact account name, without asking them. Anyone may leave.

@@ -5,7 +5,7 @@ import json { Json }
 import sql { Row }
 import server/db { Tx }
 import server/http { SignedIn }
-import server/members_sql { MemberName }
+import server/members_sql
 import server/owned
 import server/row_ids { Id }
 import server/tables { Admits, OfTenant }
@@ -37,14 +37,16 @@ pub InTeam<least> is verbs.Caller<Text> {
 
   fn admit(take by: SignedIn<Text>, given: TeamPath, edit tx: Tx) -> InTeam<least> {
     (team, membership) = Seats.admit_in(edit tx, by.owner(), given.team)
-    if Int(membership.role) < least {
-      fail error.forbidden("your role doesn't allow that", code: "role")
-    }
+    if Int(membership.role) < least { fail wrong_role() }
 
     InTeam { team, id: by.id, role: membership.role }
   }
 
   fn rank(self) -> Int { Int(@role) }
+}
+
+fn wrong_role() -> error.Error {
+  error.forbidden("your role doesn't allow that", code: "wrong_role")
 }
 
 // ## Teams and their members
@@ -78,4 +80,21 @@ pub fn teammates<least>(member: InTeam<least>) -> sql.Rows<Teammate> {
     """
 }
 
+// Returns the id of whoever signed up with exactly this name.
+pub fn person_named(edit tx: Tx, name: Str) -> Text {
+  error.found(
+    tx.one<Text>("select id from {members_sql.member_names()} person where name = {name}")
+  )
+}
+
 pub fn seats(owner: Owner) -> sql.Writable<Seats> { Seats.writable(owner.team) }
+
+// An owner may remove anyone, and the others only themselves.
+pub fn removal(member: Reader, person_id: Str) -> sql.Statement {
+  if member.role is not :owner and member.id != person_id { fail wrong_role() }
+  "delete from {Seats.writable(member.team)} where who = {person_id}"
+}
+
+pub fn teams_owned_by(caller: SignedIn<Text>) -> sql.Rows<Seats> {
+  Seats.rows_naming(caller.owner()).where("role = {Role.owner}")
+}

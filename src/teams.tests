@@ -1,3 +1,4 @@
+import tasks
 import server/scenarios { TestClient }
 import ./accounts { sign_up }
 import ./main { with_server }
@@ -9,6 +10,16 @@ pub fn new_team(owner: TestClient) -> Text {
   "/teams/{owner.post("/teams", json.object().put("name", "{owner.name}'s lab").finish()).text_at("id")}"
 }
 
+pub fn give_role(owner: TestClient, team: Str, name: Str, role: Str) -> Int {
+  owner.put("{team}/members/{name}", json.object().put("role", role).finish()).status()
+}
+
+pub fn new_member(owner: TestClient, team: Str, name: Str, role: Str) -> TestClient {
+  member = sign_up(name)
+  expect give_role(owner, team, name, role) == 204
+  member
+}
+
 test "whoever makes a team owns it, and nobody else sees it" {
   with_server(() => {
     (ann, bo) = (sign_up("ann"), sign_up("bo"))
@@ -17,5 +28,39 @@ test "whoever makes a team owns it, and nobody else sees it" {
     expect ann.get("{team}/members").json_at("items") == `[{"name":"ann","role":"owner"}]`
     expect bo.get("/teams").int_at("items.size") == 0
     expect bo.get("{team}/members").status() == 404
+  })
+}
+
+test "only an owner adds or removes others, but anyone may leave" {
+  with_server(() => {
+    ann = sign_up("ann")
+    team = new_team(ann)
+    (bo, cy) = (new_member(ann, team, "bo", "researcher"), new_member(ann, team, "cy", "reader"))
+    expect give_role(ann, team, "nobody", "reader") == 404
+    expect give_role(bo, team, "bo", "owner") == 403
+    expect bo.delete("{team}/members/cy").status() == 403
+    expect cy.delete("{team}/members/cy").status() == 204
+    expect ann.delete("{team}/members/bo").status() == 204
+    expect ann.delete("{team}/members/bo").status() == 404
+    expect bo.get("{team}/members").status() == 404
+  })
+}
+
+test "a team keeps an owner, even if both leave at once" {
+  with_server(() => {
+    ann = sign_up("ann")
+    team = new_team(ann)
+    expect give_role(ann, team, "ann", "reader") == 409
+    owners = [copy ann, new_member(ann, team, "bo", "owner")]
+    statuses = tasks.map_index(2, i => owners[i].delete("{team}/members/{owners[i].name}").status())
+    expect statuses.sorted() == [204, 409]
+  })
+}
+
+test "one person can't own any number of teams" {
+  with_server(() => {
+    ann = sign_up("ann")
+    for _ in 0..100 { _ = new_team(ann) }
+    expect ann.post("/teams", `{"name":"one more"}`).text_at("error") == "over_quota"
   })
 }
