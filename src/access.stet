@@ -98,3 +98,21 @@ pub fn removal(member: Reader, person_id: Str) -> sql.Statement {
 pub fn teams_owned_by(caller: SignedIn<Text>) -> sql.Rows<Seats> {
   Seats.rows_naming(caller.owner()).where("role = {Role.owner}")
 }
+
+// ## Vocabularies
+
+pub type Vocabularies {}
+
+Vocabularies is tables.OfTenant {
+  name = "vocabulary"
+  tenant_column = "team"
+  fixed = ["name"]
+}
+
+pub fn vocabularies<least>(member: InTeam<least>) -> sql.Rows<Vocabularies> {
+  Vocabularies.readable(member.team)
+}
+
+pub fn writable_vocabularies(researcher: Researcher) -> sql.Writable<Vocabularies> {
+  Vocabularies.writable(researcher.team)
+}

@@ -17,5 +17,15 @@ pub Migrations is db.Schema {
     session_sql.create_table,
     owned.create_memberships_table,
     db.step("create_team", "create table team (id text primary key, name text not null)"),
+    db.step(
+      "create_vocabulary",
+      """
+        create table vocabulary (
+          team text not null references team,
+          name text not null,
+          latest_version bigint not null default 0,
+          primary key (team, name))
+        """,
+    ),
   ]
 }

@@ -11,11 +11,13 @@ import server/session { Sessions }
 import server/session_sql
 import ./accounts
 import ./database
+import ./vocabularies
 import ./teams
 
 fn add_routes(edit router: http.Router<Text>) {
   accounts.add_routes(edit router)
   teams.add_routes(edit router)
+  vocabularies.add_routes(edit router)
   router.health("/healthz", () => true)
 }
 

@@ -1,0 +1,66 @@
+// A team's named vocabularies.
+import error
+import json { Json }
+import sql { Row }
+import server/db { Page, Tx }
+import server/http { Created }
+import server/owned
+import server/row
+import server/row_ids
+import server/verbs { Verbs }
+import ./access { InTeam, Reader, Researcher }
+
+pub fn add_routes(edit router: http.Router<Text>) {
+  router.change("POST /teams/:team/vocabularies", add_vocabulary)
+  router.query("GET /teams/:team/vocabularies", list_vocabularies)
+  router.query("GET /teams/:team/vocabularies/:name", show_vocabulary)
+}
+
+const max_per_team = 1_000
+
+// A name goes in paths and in the names of downloaded files.
+fn is_name(text: Str) -> Bool {
+  1 <= text.size <= 64
+    and text[0] is 'a'..='z' | '0'..='9'
+    and text.bytes.all(byte => byte is 'a'..='z' | '0'..='9' | '-' | '_' | '.')
+}
+
+pub type Name = Text
+  where is_name(it), "must be 1 to 64 of a-z, 0-9, -, _ and ., and begin with a letter or a digit"
+
+pub data Vocabulary { name: Text, latest_version: Int }
+pub Vocabulary is Json
+pub Vocabulary is Row
+
+// A vocabulary is never deleted, so a repeated reply may always show its name.
+pub Vocabulary is row_ids.Searchable { skip name }
+
+// Fails with 404 if the team has no such vocabulary.
+pub fn find<least>(edit tx: Tx, member: InTeam<least>, name: Str) -> Vocabulary {
+  error.found(tx.one<Vocabulary>("select * from {access.vocabularies(member)} where name = {name}"))
+}
+
+data NewVocabulary is Json { name: Name }
+
+fn add_vocabulary(researcher: Researcher, edit tx: Tx, new: NewVocabulary) -> Created<Vocabulary> {
+  count = row.required(tx.one<Int>("select count(*) from {access.vocabularies(researcher)}"))
+  if count >= max_per_team {
+    fail error.conflict("the team has too many vocabularies", code: "over_quota")
+  }
+
+  added = tx.execute_one<Vocabulary>("""
+    insert into {access.writable_vocabularies(researcher)} (name) values ({new.name})
+    on conflict (team, name) do nothing returning *
+    """)
+  Created(
+    added else fail error.conflict("the team has a vocabulary of that name", code: "name_taken")
+  )
+}
+
+fn list_vocabularies(reader: Reader, edit tx: Tx, paging: owned.Wanted<100>) -> Page<Vocabulary> {
+  tx.page<Vocabulary>(access.vocabularies(reader), "name", paging.page())
+}
+
+fn show_vocabulary(reader: Reader, edit tx: Tx, name: Name) -> Vocabulary {
+  find(edit tx, reader, name)
+}
