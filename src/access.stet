@@ -80,6 +80,11 @@ pub fn teammates<least>(member: InTeam<least>) -> sql.Rows<Teammate> {
     """
 }
 
+// Everyone's names, to join to the ids in a team's rows. Those outlast a membership.
+pub fn people<least>(_member: InTeam<least>) -> sql.Rows<members_sql.MemberName> {
+  members_sql.member_names()
+}
+
 // Returns the id of whoever signed up with exactly this name.
 pub fn person_named(edit tx: Tx, name: Str) -> Text {
   error.found(
@@ -115,4 +120,22 @@ pub fn vocabularies<least>(member: InTeam<least>) -> sql.Rows<Vocabularies> {
 
 pub fn writable_vocabularies(researcher: Researcher) -> sql.Writable<Vocabularies> {
   Vocabularies.writable(researcher.team)
+}
+
+pub type Proposals {}
+
+Proposals is tables.OfTenant {
+  name = "proposal"
+  tenant_column = "team"
+  fixed = ["vocabulary", "number", "merges", "proposed_by"]
+  may_cross = ["proposed_by", "reviewed_by"]  // They name accounts, which belong to no team.
+}
+
+pub fn proposals<least>(member: InTeam<least>) -> sql.Rows<Proposals> {
+  Proposals.readable(member.team)
+}
+
+pub fn writable_proposals(researcher: Researcher) -> sql.Writable<Proposals> {
+  tables.any_owner_references<Proposals>()
+  Proposals.writable(researcher.team)
 }

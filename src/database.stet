@@ -27,5 +27,26 @@ pub Migrations is db.Schema {
           primary key (team, name))
         """,
     ),
+    db.step(
+      "create_proposal",
+      """
+        create table proposal (
+          team text not null,
+          vocabulary text not null,
+          number bigint not null,
+          merges text not null,
+          merge_count bigint not null,
+          note text not null,
+          proposed_by text not null references st_member,
+          proposed_at timestamptz not null default now(),
+          status text not null,
+          reviewed_by text references st_member,
+          reviewed_at timestamptz,
+          review_note text,
+          primary key (team, vocabulary, number),
+          foreign key (team, vocabulary) references vocabulary,
+          check ((status = 'open') = (reviewed_by is null)))
+        """,
+    ),
   ]
 }

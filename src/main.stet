@@ -11,6 +11,7 @@ import server/session { Sessions }
 import server/session_sql
 import ./accounts
 import ./database
+import ./proposals
 import ./vocabularies
 import ./teams
 
@@ -18,6 +19,7 @@ fn add_routes(edit router: http.Router<Text>) {
   accounts.add_routes(edit router)
   teams.add_routes(edit router)
   vocabularies.add_routes(edit router)
+  proposals.add_routes(edit router)
   router.health("/healthz", () => true)
 }
 

@@ -28,6 +28,9 @@ fn is_name(text: Str) -> Bool {
 pub type Name = Text
   where is_name(it), "must be 1 to 64 of a-z, 0-9, -, _ and ., and begin with a letter or a digit"
 
+// What someone says about a proposal, a review or a retraction.
+pub type Note = Text where it.char_count() <= 2_000
+
 pub data Vocabulary { name: Text, latest_version: Int }
 pub Vocabulary is Json
 pub Vocabulary is Row

@@ -1,0 +1,149 @@
+// A proposal is a list of merges that waits for a review.
+import error
+import format
+import json { Json }
+import sql { Row }
+import server/db { Page, Tx }
+import server/http { Created }
+import server/owned
+import server/row
+import server/verbs { Verbs }
+import ./access { InTeam, Reader, Researcher }
+import ./merges { Merge }
+import ./tokens
+import ./vocabularies { Name, Note }
+
+pub fn add_routes(edit router: http.Router<Text>) {
+  // One proposal may bring a whole tokenizer.
+  router.with(http.Options { max_body: 16 << 20 }, group => {
+    group.change("POST /teams/:team/vocabularies/:name/proposals", propose)
+  })
+
+  router.query("GET /teams/:team/vocabularies/:name/proposals", list_proposals)
+  router.query("GET /teams/:team/vocabularies/:name/proposals/:number", show_proposal)
+  router.change("POST /teams/:team/vocabularies/:name/proposals/:number/reject", reject)
+}
+
+const max_open = 100
+
+type Status = open | approved | rejected
+Status is Json
+Status is Row
+
+// ## Proposing
+
+type SomeMerges = List<Merge> where not it.is_empty(), "can't be empty"
+data NewProposal is Json { merges: SomeMerges, note: Note = "" }
+data Proposed is Json, Row { number: Int, status: Status }
+
+fn propose(researcher: Researcher, edit tx: Tx, name: Name, new: NewProposal) -> Created<Proposed> {
+  _ = vocabularies.find(edit tx, researcher, name)
+  if new.merges.find_where(merge => merge.token().bytes.size > tokens.max_bytes) is some(at) {
+    fail error.with_field(
+      error.bad_request("makes a token of over 1024 bytes", code: "token_too_long"),
+      "merges[{at}]",
+    )
+  }
+
+  earlier = access.proposals(researcher).where("vocabulary = {name}")
+  open_count =
+    row.required(tx.one<Int>("select count(*) from {earlier} where status = {Status.open}"))
+  if open_count >= max_open {
+    fail error.conflict("too many proposals are open", code: "over_quota")
+  }
+
+  number = row.required(tx.one<Int>("select coalesce(max(number), 0) + 1 from {earlier}"))
+  tx.execute("""
+    insert into {access.writable_proposals(researcher)}
+      (vocabulary, number, merges, merge_count, note, proposed_by, status)
+    values ({name}, {number}, {json.AsText(new.merges)}, {new.merges.size}, {new.note}, {researcher.id}, {Status.open})
+    """)
+  Created(Proposed { number, status: :open })
+}
+
+// ## Reading
+
+data Summary is Json, Row {
+  number: Int,
+  status: Status,
+  merge_count: Int,
+  note: Text,
+  proposed_by: Text,
+  proposed_at: Moment,
+  reviewed_by: Text?,
+  reviewed_at: Moment?,
+  review_note: Text?,
+}
+
+fn summaries(reader: Reader, name: Name) -> sql.Rows<Summary> {
+  """
+    select number, status, merge_count, note, proposer.name as proposed_by, proposed_at,
+      reviewer.name as reviewed_by, reviewed_at, review_note
+    from {access.proposals(reader)}
+    join {access.people(reader)} proposer on proposer.id = proposal.proposed_by
+    left join {access.people(reader)} reviewer on reviewer.id = proposal.reviewed_by
+    where vocabulary = {name}
+    """
+}
+
+data Filter is http.Query { status: Status? = none }
+
+fn list_proposals(
+  reader: Reader,
+  edit tx: Tx,
+  name: Name,
+  filter: Filter,
+  paging: owned.Wanted<100>,
+) -> Page<Summary> {
+  _ = vocabularies.find(edit tx, reader, name)
+  var rows = summaries(reader, name)
+  if filter.status is some(status) { rows = rows.where("status = {status}") }
+  tx.page<Summary>(rows, "number", paging.page())
+}
+
+data Proposal is Json { summary: format.Flat<Summary>, merges: List<Merge> }
+
+fn show_proposal(reader: Reader, edit tx: Tx, name: Name, number: Int) -> Proposal {
+  summary = error.found(
+    tx.one<Summary>("select * from {summaries(reader, name)} proposal where number = {number}")
+  )
+  Proposal { summary: format.Flat(summary), merges: merges_in(edit tx, reader, name, number) }
+}
+
+fn merges_in<least>(edit tx: Tx, member: InTeam<least>, name: Name, number: Int) -> List<Merge> {
+  row.required(
+    tx.one<json.AsText<List<Merge>>>(
+      "select merges from {access.proposals(member)} where vocabulary = {name} and number = {number}"
+    )
+  ).value
+}
+
+// ## Reviewing
+
+data Review is Json { note: Note = "" }
+
+fn reject(researcher: Researcher, edit tx: Tx, name: Name, number: Int, review: Review) {
+  close(edit tx, researcher, name, number, :rejected, review)
+}
+
+// Records a proposal's only review.
+fn close(
+  edit tx: Tx,
+  researcher: Researcher,
+  name: Name,
+  number: Int,
+  outcome: Status,
+  review: Review,
+) {
+  proposal =
+    access.writable_proposals(researcher).where("vocabulary = {name} and number = {number}")
+  status = error.found(tx.one<Status>("select status from {proposal}"))
+  if status is not :open {
+    fail error.conflict("that proposal has been reviewed", code: "already_reviewed")
+  }
+
+  tx.must_change("""
+    update {proposal}
+    set status = {outcome}, reviewed_by = {researcher.id}, reviewed_at = now(), review_note = {review.note}
+    """)
+}

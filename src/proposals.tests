@@ -1,0 +1,68 @@
+import server/scenarios { Reply, TestClient }
+import ./accounts { sign_up }
+import ./main { with_server }
+import ./merges { merges_of }
+import ./teams { new_member, new_team }
+import ./vocabularies { new_vocabulary }
+
+with scenarios
+
+// `text` has merges in plain letters, as in "t+h th+e".
+pub fn try_proposing(client: TestClient, vocabulary: Str, text: Str) -> Reply {
+  body = json.object().put("merges", merges_of(text)).put("note", "{client.name}'s idea").finish()
+  client.post("{vocabulary}/proposals", body)
+}
+
+// Returns the new proposal's path.
+pub fn new_proposal(client: TestClient, vocabulary: Str, text: Str) -> Text {
+  "{vocabulary}/proposals/{try_proposing(client, vocabulary, text).int_at("number")}"
+}
+
+test "a proposal waits for its review, and has only one" {
+  with_server(() => {
+    ann = sign_up("ann")
+    team = new_team(ann)
+    (vocabulary, bo) = (new_vocabulary(ann, team), new_member(ann, team, "bo", "researcher"))
+    (first, second) = (new_proposal(bo, vocabulary, "t+h"), new_proposal(bo, vocabulary, "i+n"))
+    expect ann.get(first).json_at("merges") == `[{"left":"74","right":"68"}]`
+
+    expect ann.post("{first}/reject", `{"note":"too rare"}`).status() == 204
+    expect ann.post("{first}/reject", "\{}").text_at("error") == "already_reviewed"
+    expect ann.post("{vocabulary}/proposals/3/reject", "\{}").status() == 404
+
+    rejected = bo.get(first)
+    expect rejected.text_at("status") == "rejected"
+      and rejected.text_at("review_note") == "too rare"
+    expect rejected.text_at("proposed_by") == "bo" and rejected.text_at("reviewed_by") == "ann"
+    expect bo.get(second).text_at("status") == "open"
+    expect bo.get("{vocabulary}/proposals").int_at("items.size") == 2
+    expect bo.get("{vocabulary}/proposals?status=open").int_at("items.0.number") == 2
+    expect bo.get(vocabulary).int_at("latest_version") == 0
+  })
+}
+
+test "a malformed proposal is refused" {
+  with_server(() => {
+    ann = sign_up("ann")
+    team = new_team(ann)
+    vocabulary = new_vocabulary(ann, team)
+    for merges in ["", `{"left":"","right":"61"}`, `{"left":"th","right":"61"}`, `{"left":"61"}`] {
+      expect ann.post("{vocabulary}/proposals", "\{\"merges\":[{merges}]}").status() == 400
+    }
+
+    expect try_proposing(ann, vocabulary, "{"a".repeat(1024)}+a").text_at("error")
+      == "token_too_long"
+    expect try_proposing(ann, "{team}/vocabularies/french", "t+h").status() == 404
+  })
+}
+
+test "only so many proposals may be open" {
+  with_server(() => {
+    ann = sign_up("ann")
+    vocabulary = new_vocabulary(ann, new_team(ann))
+    for _ in 0..100 { _ = new_proposal(ann, vocabulary, "t+h") }
+    expect try_proposing(ann, vocabulary, "t+h").text_at("error") == "over_quota"
+    _ = ann.post("{vocabulary}/proposals/1/reject", "\{}")
+    expect try_proposing(ann, vocabulary, "t+h").int_at("number") == 101
+  })
+}
