@@ -8,4 +8,5 @@ limits src/main.stet
 
   // One file says which rows a statement can reach.
   only src/access may use server/tables, members_sql.member_names
+  only src/publishing may use src/access.ledger_key, src/access.writable_versions
   nobody may use db.unchecked

@@ -4,6 +4,7 @@ import error
 import json { Json }
 import sql { Row }
 import server/db { Tx }
+import server/db_group
 import server/http { SignedIn }
 import server/members_sql
 import server/owned
@@ -138,4 +139,35 @@ pub fn proposals<least>(member: InTeam<least>) -> sql.Rows<Proposals> {
 pub fn writable_proposals(researcher: Researcher) -> sql.Writable<Proposals> {
   tables.any_owner_references<Proposals>()
   Proposals.writable(researcher.team)
+}
+
+// ## Published versions
+
+pub type Versions {}
+
+Versions is tables.OfTenant {
+  name = "version"
+  tenant_column = "team"
+  may_cross = ["author", "approved_by"]  // They name accounts, which belong to no team.
+}
+
+pub type Merges {}
+
+Merges is tables.OfTenant {
+  name = "merge"
+  tenant_column = "team"
+  fixed = ["left_token", "right_token", "added_in"]
+}
+
+pub fn merges<least>(member: InTeam<least>) -> sql.Rows<Merges> { Merges.readable(member.team) }
+
+pub fn writable_versions(researcher: Researcher) -> sql.Writable<Versions> {
+  tables.any_owner_references<Versions>()
+  Versions.writable(researcher.team)
+}
+
+pub fn ledger_key(researcher: Researcher, name: Str) -> db_group.Key {
+  db_group.owned_tables(Vocabularies.writable(researcher.team))
+    .with_table(Merges.writable(researcher.team))
+    .key([name])
 }

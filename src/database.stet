@@ -1,5 +1,6 @@
 // The tables. Every statement in the program is checked against them.
 import server/db
+import server/db_group
 import server/idempotency_sql
 import server/members_sql
 import server/owned
@@ -46,6 +47,44 @@ pub Migrations is db.Schema {
           primary key (team, vocabulary, number),
           foreign key (team, vocabulary) references vocabulary,
           check ((status = 'open') = (reviewed_by is null)))
+        """,
+    ),
+    db_group.create_table,
+    db.step(
+      "create_version",
+      """
+        create table version (
+          team text not null,
+          vocabulary text not null,
+          number bigint not null check (number >= 1),
+          merge_count bigint not null,
+          added bigint not null,
+          retracted bigint not null,
+          author text not null references st_member,
+          note text not null,
+          proposal bigint,
+          approved_by text references st_member,
+          published_at timestamptz not null default now(),
+          primary key (team, vocabulary, number),
+          unique (team, vocabulary, proposal),
+          foreign key (team, vocabulary) references vocabulary,
+          foreign key (team, vocabulary, proposal) references proposal)
+        """,
+    ),
+    db.step(
+      "create_merge",
+      """
+        create table merge (
+          team text not null,
+          vocabulary text not null,
+          position bigint not null,
+          left_token text not null,
+          right_token text not null,
+          added_in bigint not null,
+          retracted_in bigint check (retracted_in > added_in),
+          primary key (team, vocabulary, position),
+          foreign key (team, vocabulary, added_in) references version deferrable initially deferred,
+          foreign key (team, vocabulary, retracted_in) references version deferrable initially deferred)
         """,
     ),
   ]

@@ -77,6 +77,12 @@ pub fn Ledger.of(latest: Int, take entries: List<Entry>) -> Ledger? {
   Ledger { latest, entries }
 }
 
+pub fn Ledger.merge_count(self) -> Int {
+  claim result == @current().size
+
+  @entries.count(entry => entry.is_in(@latest))
+}
+
 // Returns what would be wrong with the latest table, if these merges took its next ranks.
 pub fn Ledger.fault_with(self, added: [Merge]) -> Fault? {
   claim (result is none) == is_sound(@current() + added)

@@ -8,7 +8,11 @@ import ./tokens { Token }
 
 pub data Merge { left: Token, right: Token }
 pub Merge is Json
-pub Merge is Row
+
+pub Merge is Row {
+  left as "left_token"
+  right as "right_token"
+}
 
 // Returns the token that this merge makes.
 pub fn Merge.token(self) -> Token {

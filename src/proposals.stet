@@ -9,7 +9,9 @@ import server/owned
 import server/row
 import server/verbs { Verbs }
 import ./access { InTeam, Reader, Researcher }
-import ./merges { Merge }
+import ./ledger { Ledger }
+import ./merges { Fault, Merge }
+import ./publishing { Credit, Published }
 import ./tokens
 import ./vocabularies { Name, Note }
 
@@ -21,6 +23,7 @@ pub fn add_routes(edit router: http.Router<Text>) {
 
   router.query("GET /teams/:team/vocabularies/:name/proposals", list_proposals)
   router.query("GET /teams/:team/vocabularies/:name/proposals/:number", show_proposal)
+  router.change("POST /teams/:team/vocabularies/:name/proposals/:number/approve", approve)
   router.change("POST /teams/:team/vocabularies/:name/proposals/:number/reject", reject)
 }
 
@@ -122,9 +125,48 @@ fn merges_in<least>(edit tx: Tx, member: InTeam<least>, name: Name, number: Int)
 
 data Review is Json { note: Note = "" }
 
-fn reject(researcher: Researcher, edit tx: Tx, name: Name, number: Int, review: Review) {
-  close(edit tx, researcher, name, number, :rejected, review)
+// Publishes the next version, in which the proposal's merges take the next ranks.
+fn approve(
+  researcher: Researcher,
+  edit tx: Tx,
+  name: Name,
+  number: Int,
+  review: Review,
+) -> Created<Published> {
+  origin = close(edit tx, researcher, name, number, :approved, review)
+  added = merges_in(edit tx, researcher, name, number)
+  credit = Credit {
+    author: origin.proposed_by,
+    note: origin.note,
+    proposal: number,
+    approved_by: researcher.id,
+  }
+
+  Created(publishing.publish(edit tx, researcher, name, credit, ledger => {
+    ledger.add(added) catch Fault(fault) { fail refusal(fault, ledger, added) }
+  }))
 }
+
+// The error's field says which of the proposal's merges is at fault.
+fn refusal(fault: Fault, ledger: Ledger, added: [Merge]) -> error.Error {
+  at = fault.rank - ledger.merge_count()
+  match fault.problem {
+    :duplicate_token => error.with_field(
+      error.conflict("makes a token that a lower rank makes", code: "duplicate_token"),
+      "merges[{at}]",
+    )
+    :unknown_input => error.with_field(
+      error.conflict("isn't a base byte, and no lower rank makes it", code: "unknown_input"),
+      "merges[{at}].{if added[at].left == fault.token { "left" } else { "right" }}",
+    )
+  }
+}
+
+fn reject(researcher: Researcher, edit tx: Tx, name: Name, number: Int, review: Review) {
+  _ = close(edit tx, researcher, name, number, :rejected, review)
+}
+
+data Origin is Row { status: Status, proposed_by: Text, note: Text }
 
 // Records a proposal's only review.
 fn close(
@@ -134,11 +176,11 @@ fn close(
   number: Int,
   outcome: Status,
   review: Review,
-) {
+) -> Origin {
   proposal =
     access.writable_proposals(researcher).where("vocabulary = {name} and number = {number}")
-  status = error.found(tx.one<Status>("select status from {proposal}"))
-  if status is not :open {
+  origin = error.found(tx.one<Origin>("select status, proposed_by, note from {proposal}"))
+  if origin.status is not :open {
     fail error.conflict("that proposal has been reviewed", code: "already_reviewed")
   }
 
@@ -146,4 +188,5 @@ fn close(
     update {proposal}
     set status = {outcome}, reviewed_by = {researcher.id}, reviewed_at = now(), review_note = {review.note}
     """)
+  origin
 }

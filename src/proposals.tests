@@ -1,3 +1,4 @@
+import tasks
 import server/scenarios { Reply, TestClient }
 import ./accounts { sign_up }
 import ./main { with_server }
@@ -16,6 +17,15 @@ pub fn try_proposing(client: TestClient, vocabulary: Str, text: Str) -> Reply {
 // Returns the new proposal's path.
 pub fn new_proposal(client: TestClient, vocabulary: Str, text: Str) -> Text {
   "{vocabulary}/proposals/{try_proposing(client, vocabulary, text).int_at("number")}"
+}
+
+pub fn approval(client: TestClient, proposal: Str) -> Reply {
+  client.post("{proposal}/approve", "\{}")
+}
+
+// Proposes and approves the merges, and returns the new version's number.
+pub fn publish(client: TestClient, vocabulary: Str, text: Str) -> Int {
+  approval(client, new_proposal(client, vocabulary, text)).int_at("number")
 }
 
 test "a proposal waits for its review, and has only one" {
@@ -64,5 +74,46 @@ test "only so many proposals may be open" {
     expect try_proposing(ann, vocabulary, "t+h").text_at("error") == "over_quota"
     _ = ann.post("{vocabulary}/proposals/1/reject", "\{}")
     expect try_proposing(ann, vocabulary, "t+h").int_at("number") == 101
+  })
+}
+
+test "approving a proposal publishes the next version, once" {
+  with_server(() => {
+    ann = sign_up("ann")
+    vocabulary = new_vocabulary(ann, new_team(ann))
+    expect publish(ann, vocabulary, "t+h") == 1
+
+    proposal = new_proposal(ann, vocabulary, "th+e i+n")
+    expect approval(ann, proposal).body == `{"number":2,"merge_count":3,"added":2,"retracted":0}`
+    expect approval(ann, proposal).text_at("error") == "already_reviewed"
+    expect ann.get(proposal).text_at("status") == "approved"
+    expect ann.get(vocabulary).int_at("latest_version") == 2
+  })
+}
+
+test "a proposal that no longer fits isn't published, and stays open" {
+  with_server(() => {
+    ann = sign_up("ann")
+    vocabulary = new_vocabulary(ann, new_team(ann))
+    late = new_proposal(ann, vocabulary, "h+e t+he")
+    _ = publish(ann, vocabulary, "t+h th+e")
+
+    refused = approval(ann, late)
+    expect refused.status() == 409 and refused.text_at("error") == "duplicate_token"
+    expect refused.text_at("field") == "merges[1]"
+    expect ann.get(late).text_at("status") == "open"
+    expect ann.get(vocabulary).int_at("latest_version") == 1
+  })
+}
+
+test "of proposals that are approved at once, those that make the same token can't both win" {
+  with_server(() => {
+    ann = sign_up("ann")
+    vocabulary = new_vocabulary(ann, new_team(ann))
+    proposed = ["t+h th+e", "h+e t+he", "i+n"].map(text => new_proposal(ann, vocabulary, text))
+    statuses =
+      simulate(only: [], () => tasks.map_index(4, i => approval(ann, proposed[min(i, 2)]).status()))
+    expect statuses[..2].sorted() == [201, 409] and statuses[2..].sorted() == [201, 409]
+    expect ann.get(vocabulary).int_at("latest_version") == 2
   })
 }

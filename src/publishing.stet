@@ -1,0 +1,127 @@
+// Keeps each vocabulary's ledger in the database. `publish` is the only way to change one.
+import error
+import json { Json }
+import sql { Row }
+import server/db { Tx }
+import server/db_group
+import ./access { InTeam, Researcher }
+import ./ledger { Entry, Ledger, table_of }
+import ./merges { is_sound }
+
+// ## The rows of a ledger
+
+data Head is Row { latest_version: Int = 0 }
+
+// An entry's key is its position in the ledger, which never changes. Ranks aren't stored, so a
+// retraction only writes the rows that it takes out.
+data Stored { head: Head = Head {}, entries: Map<Int, Entry> = Map() }
+
+fn Stored.tables(edit self, edit tables: db_group.Tables) {
+  tables.required_row("vocabulary (team, name)", edit @head)
+  tables.rows("merge (team, vocabulary, position)", edit @entries)
+}
+
+spec fn holds(stored: Stored, ledger: Ledger) -> Bool {
+  stored.head.latest_version == ledger.latest
+    and stored.entries.size == ledger.entries.size
+    and every position, entry in ledger.entries { stored.entries.get(position) == some(entry) }
+}
+
+fn Stored.of(ledger: Ledger) -> Stored {
+  claim holds(result, ledger)
+
+  var entries = Map<Int, Entry>()
+  for position, entry in ledger.entries { entries[position] = entry }
+  Stored { head: Head { latest_version: ledger.latest }, entries }
+}
+
+// Returns none if a position is missing, or the rows break a ledger's rules.
+fn Stored.ledger(self) -> Ledger? {
+  claim if result is some(ledger) { holds(self, ledger) }
+
+  var entries = List<Entry>()
+  for position in 0..@entries.size { entries.push(try @entries.get(position)) }
+  Ledger.of(@head.latest_version, entries)
+}
+
+fn Stored.is_valid(self) -> Bool { @ledger() is not none }
+
+fn damaged() -> error.Error { error.other("a vocabulary's stored merges break its rules") }
+
+// ## Reading
+
+// Returns a vocabulary's entries in order, including the retracted ones.
+pub fn entries<least>(edit tx: Tx, member: InTeam<least>, name: Str) -> List<Entry> {
+  tx.all<Entry>("select * from {access.merges(member)} where vocabulary = {name} order by position")
+}
+
+// ## Publishing
+
+// Who is answerable for a version. One that comes from a proposal has its number and its approver.
+pub data Credit is Row {
+  author: Text,
+  note: Text,
+  proposal: Int? = none,
+  approved_by: Text? = none,
+}
+
+pub data Published is Json, Row { number: Int, merge_count: Int, added: Int, retracted: Int }
+
+data VersionRow is Row { vocabulary: Text, published: Published, credit: Credit }
+
+// These claims are proved for each `change` that the program passes.
+fn keep_rules<E>(edit ledger: Ledger, change: pure fn(edit Ledger) fails E | error.Error) {
+  claim if succeeds {
+    ledger.latest == (old ledger).latest + 1 and is_sound(ledger.current())
+  }
+
+  claim every version: Int {
+    if version <= (old ledger).latest {
+      table_of(ledger.entries, version) == table_of((old ledger).entries, version)
+    }
+  }
+
+  change(edit ledger)
+}
+
+// Locks the vocabulary, and saves the one new version that `change` makes. It fails with 404 if the
+// team has no such vocabulary, and saves nothing if `change` fails.
+pub fn publish<E>(
+  edit tx: Tx,
+  researcher: Researcher,
+  name: Str,
+  credit: Credit,
+  change: pure fn(edit Ledger) fails E | error.Error,
+) -> Published {
+  key = access.ledger_key(researcher, name)
+  (published, _) = db_group.update(
+    edit tx,
+    key,
+    Stored {},
+    Stored.tables,
+    Stored.is_valid,
+    stored => {
+      var ledger = stored.ledger() else fail damaged()
+      keep_rules(edit ledger, change)
+      stored = Stored.of(ledger)
+      describe_latest(ledger)
+    },
+  )
+
+  tx.insert(access.writable_versions(researcher), VersionRow {
+    vocabulary: name,
+    published,
+    credit,
+  })
+
+  published
+}
+
+fn describe_latest(ledger: Ledger) -> Published {
+  Published {
+    number: ledger.latest,
+    merge_count: ledger.merge_count(),
+    added: ledger.entries.count(entry => entry.added_in == ledger.latest),
+    retracted: ledger.entries.count(entry => entry.retracted_in == ledger.latest),
+  }
+}
