@@ -40,13 +40,17 @@ data NewProposal is Json { merges: SomeMerges, note: Note = "" }
 data Proposed is Json, Row { number: Int, status: Status }
 
 fn propose(researcher: Researcher, edit tx: Tx, name: Name, new: NewProposal) -> Created<Proposed> {
-  _ = vocabularies.find(edit tx, researcher, name)
   if new.merges.find_where(merge => merge.token().bytes.size > tokens.max_bytes) is some(at) {
     fail error.with_field(
       error.bad_request("makes a token of over 1024 bytes", code: "token_too_long"),
       "merges[{at}]",
     )
   }
+
+  // This is checked again at approval, since other versions may be published before then.
+  ledger = publishing.load(edit tx, researcher, name)
+  publishing.require_room(ledger, new.merges)
+  if ledger.fault_with(new.merges) is some(fault) { fail refusal(fault, ledger, new.merges) }
 
   earlier = access.proposals(researcher).where("vocabulary = {name}")
   open_count =
@@ -143,6 +147,7 @@ fn approve(
   }
 
   Created(publishing.publish(edit tx, researcher, name, credit, ledger => {
+    publishing.require_room(ledger, added)
     ledger.add(added) catch Fault(fault) { fail refusal(fault, ledger, added) }
   }))
 }

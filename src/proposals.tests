@@ -117,3 +117,23 @@ test "of proposals that are approved at once, those that make the same token can
     expect ann.get(vocabulary).int_at("latest_version") == 2
   })
 }
+
+test "a proposal has to fit the latest version, and the refusal says where it doesn't" {
+  with_server(() => {
+    ann = sign_up("ann")
+    vocabulary = new_vocabulary(ann, new_team(ann))
+    _ = publish(ann, vocabulary, "t+h")
+    for (text, code, field) in [
+      ("in+g i+n", "unknown_input", "merges[0].left"),
+      ("i+n th+ing", "unknown_input", "merges[1].right"),
+      ("t+h", "duplicate_token", "merges[0]"),
+      ("th+e h+e t+he", "duplicate_token", "merges[2]"),
+    ] {
+      refused = try_proposing(ann, vocabulary, text)
+      expect refused.status() == 409
+      expect refused.text_at("error") == code and refused.text_at("field") == field
+    }
+
+    expect ann.get("{vocabulary}/proposals").int_at("items.size") == 1
+  })
+}

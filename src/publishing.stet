@@ -6,7 +6,8 @@ import server/db { Tx }
 import server/db_group
 import ./access { InTeam, Researcher }
 import ./ledger { Entry, Ledger, table_of }
-import ./merges { is_sound }
+import ./merges { Merge, is_sound }
+import ./vocabularies
 
 // ## The rows of a ledger
 
@@ -53,6 +54,27 @@ fn damaged() -> error.Error { error.other("a vocabulary's stored merges break it
 // Returns a vocabulary's entries in order, including the retracted ones.
 pub fn entries<least>(edit tx: Tx, member: InTeam<least>, name: Str) -> List<Entry> {
   tx.all<Entry>("select * from {access.merges(member)} where vocabulary = {name} order by position")
+}
+
+// Returns a vocabulary's ledger, which stays current while the researcher's change has the team
+// locked.
+pub fn load(edit tx: Tx, researcher: Researcher, name: Str) -> Ledger {
+  latest = vocabularies.find(edit tx, researcher, name).latest_version
+  Ledger.of(latest, entries(edit tx, researcher, name)) else fail damaged()
+}
+
+// ## Quotas
+// Each publication loads the whole ledger, so retracted merges count too.
+
+const max_entries = 300_000
+const max_token_bytes = 8 << 20
+
+pub fn require_room(ledger: Ledger, added: [Merge]) {
+  token_bytes = ledger.entries.sum(entry => entry.merge.token().bytes.size)
+    + added.sum(merge => merge.token().bytes.size)
+  if ledger.entries.size + added.size > max_entries or token_bytes > max_token_bytes {
+    fail error.conflict("the vocabulary has no room for those merges", code: "over_quota")
+  }
 }
 
 // ## Publishing
