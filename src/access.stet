@@ -161,6 +161,8 @@ Merges is tables.OfTenant {
 
 pub fn merges<least>(member: InTeam<least>) -> sql.Rows<Merges> { Merges.readable(member.team) }
 
+pub fn versions(reader: Reader) -> sql.Rows<Versions> { Versions.readable(reader.team) }
+
 pub fn writable_versions(researcher: Researcher) -> sql.Writable<Versions> {
   tables.any_owner_references<Versions>()
   Versions.writable(researcher.team)

@@ -11,6 +11,7 @@ import server/session { Sessions }
 import server/session_sql
 import ./accounts
 import ./database
+import ./versions
 import ./proposals
 import ./vocabularies
 import ./teams
@@ -20,6 +21,7 @@ fn add_routes(edit router: http.Router<Text>) {
   teams.add_routes(edit router)
   vocabularies.add_routes(edit router)
   proposals.add_routes(edit router)
+  versions.add_routes(edit router)
   router.health("/healthz", () => true)
 }
 

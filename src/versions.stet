@@ -1,0 +1,82 @@
+// Published versions, and their tables as downloads.
+import csv
+import error
+import json { Json }
+import sql { Row }
+import server/db { Page, Tx }
+import server/http
+import server/owned
+import server/sheets
+import server/verbs { Verbs }
+import ./access { Reader }
+import ./ledger
+import ./merges { Merge }
+import ./publishing
+import ./vocabularies { Name }
+
+pub fn add_routes(edit router: http.Router<Text>) {
+  router.query("GET /teams/:team/vocabularies/:name/versions", list_versions)
+  router.query("GET /teams/:team/vocabularies/:name/versions/:number", show_version)
+  router.query("GET /teams/:team/vocabularies/:name/versions/:number/merges.csv", download)
+}
+
+pub data Version is Json, Row {
+  number: Int,
+  merge_count: Int,
+  added: Int,
+  retracted: Int,
+  author: Text,
+  note: Text,
+  proposal: Int?,
+  approved_by: Text?,
+  published_at: Moment,
+}
+
+// Returns a vocabulary's versions, with people's names in place of their ids.
+pub fn versions(reader: Reader, name: Name) -> sql.Rows<Version> {
+  """
+    select number, merge_count, added, retracted, author.name as author, note, proposal,
+      approver.name as approved_by, published_at
+    from {access.versions(reader)}
+    join {access.people(reader)} author on author.id = version.author
+    left join {access.people(reader)} approver on approver.id = version.approved_by
+    where vocabulary = {name}
+    """
+}
+
+fn list_versions(
+  reader: Reader,
+  edit tx: Tx,
+  name: Name,
+  paging: owned.Wanted<100>,
+) -> Page<Version> {
+  _ = vocabularies.find(edit tx, reader, name)
+  tx.page<Version>(versions(reader, name), "number", paging.page())
+}
+
+fn show_version(reader: Reader, edit tx: Tx, name: Name, number: Int) -> Version {
+  error.found(
+    tx.one<Version>("select * from {versions(reader, name)} version where number = {number}")
+  )
+}
+
+fn download(reader: Reader, edit tx: Tx, name: Name, number: Int) -> http.Response {
+  version = show_version(reader, edit tx, name, number)
+  pinned = ledger.table_at(publishing.entries(edit tx, reader, name), number)
+  if pinned.size != version.merge_count {
+    fail error.other("a published version's stored merges have changed")
+  }
+
+  sheets.download("{name}-v{number}.csv", sheet_of(pinned))
+}
+
+// Training jobs may keep a checksum of this file, so its bytes mustn't change between releases.
+fn sheet_of(pinned: [Merge]) -> csv.Writer {
+  var sheet = csv.Writer.for_programs(',')
+  sheet.write_row(["rank", "left", "right", "token"])
+  for rank, merge in pinned {
+    sheet.write_row(["{rank}", "{merge.left}", "{merge.right}", "{merge.token()}"])
+  }
+
+  sheet
+}
