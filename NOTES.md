@@ -17,3 +17,8 @@
 ## Other rules
 - A team always has an owner, so its last one can't leave or step down.
 - An owner adds people by their exact account name, without asking them. Anyone may leave.
+- A token is known by its bytes, so `ab`+`c` and `a`+`bc` make the same token.
+- A proposal is approved or refused as a whole. It has to fit the latest version both when it's made and when it's approved, so it can't build on another proposal that's still open. One that no longer fits stays open.
+- A retracted token may be proposed again, and then takes a new rank at the end.
+- Retracting the last merges publishes an empty version. There's no version 0.
+- Nothing deletes an account, a team, a vocabulary or a version.

@@ -11,6 +11,7 @@ import server/session { Sessions }
 import server/session_sql
 import ./accounts
 import ./database
+import ./retractions
 import ./versions
 import ./proposals
 import ./vocabularies
@@ -22,6 +23,7 @@ fn add_routes(edit router: http.Router<Text>) {
   vocabularies.add_routes(edit router)
   proposals.add_routes(edit router)
   versions.add_routes(edit router)
+  retractions.add_routes(edit router)
   router.health("/healthz", () => true)
 }
 

@@ -1,0 +1,107 @@
+import tasks
+import server/scenarios { Reply, TestClient }
+import ./accounts { sign_up }
+import ./main { with_server }
+import ./merges { token_of }
+import ./proposals { approval, new_proposal, publish }
+import ./teams { new_team }
+import ./versions { downloaded }
+import ./vocabularies { new_vocabulary }
+
+with scenarios
+
+// `token` is in plain letters.
+pub fn retraction(
+  client: TestClient,
+  vocabulary: Str,
+  token: Str,
+  with_dependents: Bool = false,
+  if_latest: Int? = none,
+) -> Reply {
+  wanted = Retraction {
+    token: token_of(token),
+    with_dependents,
+    if_latest,
+    note: "{client.name} finds it useless",
+  }
+
+  client.post("{vocabulary}/retractions", json.encode(wanted))
+}
+
+fn with_table(text: Str, scene: fn(TestClient, Str)) {
+  with_server(() => {
+    ann = sign_up("ann")
+    vocabulary = new_vocabulary(ann, new_team(ann))
+    _ = publish(ann, vocabulary, text)
+    scene(ann, vocabulary)
+  })
+}
+
+test "a retraction renumbers the later ranks, and leaves the pinned version" {
+  with_table("t+h i+n th+e", (ann, vocabulary) => {
+    expect retraction(ann, vocabulary, "in").body
+      == `{"number":2,"merge_count":2,"added":0,"retracted":1}`
+    expect downloaded(ann, vocabulary, 2) == "t+h th+e"
+    expect downloaded(ann, vocabulary, 1) == "t+h i+n th+e"
+    for token in ["in", "t", "xy"] {
+      expect retraction(ann, vocabulary, token).text_at("error") == "no_such_merge"
+    }
+
+    expect ann.get(vocabulary).int_at("latest_version") == 2
+  })
+}
+
+test "a merge that others depend on is refused with a list of them, unless they're to go too" {
+  with_table("t+h i+n th+e the+n", (ann, vocabulary) => {
+    refused = retraction(ann, vocabulary, "th")
+    expect refused.status() == 409 and refused.text_at("error") == "has_dependents"
+    expect refused.int_at("version") == 1 and refused.int_at("dependents.size") == 2
+    expect refused.json_at("dependents.0")
+      == `{"rank":2,"left":"7468","right":"65","token":"746865"}`
+    expect refused.int_at("dependents.1.rank") == 3
+    expect ann.get(vocabulary).int_at("latest_version") == 1
+
+    expect retraction(ann, vocabulary, "th", with_dependents: true).int_at("retracted") == 3
+    expect downloaded(ann, vocabulary, 2) == "i+n"
+  })
+}
+
+test "if_latest keeps a retraction from taking merges that its sender hasn't seen" {
+  with_table("t+h th+e", (ann, vocabulary) => {
+    _ = publish(ann, vocabulary, "the+n")
+    expect retraction(ann, vocabulary, "th", true, if_latest: 1).text_at("error") == "not_latest"
+    expect retraction(ann, vocabulary, "th", true, if_latest: 2).status() == 201
+    expect downloaded(ann, vocabulary, 3) == ""
+  })
+}
+
+test "a merge isn't both retracted and built on, when two people try at once" {
+  with_table("t+h", (ann, vocabulary) => {
+    proposal = new_proposal(ann, vocabulary, "th+e")
+    statuses = simulate(only: [], () => tasks.map_index(2, i => {
+      if i == 0 {
+        approval(ann, proposal).status()
+      } else {
+        retraction(ann, vocabulary, "th").status()
+      }
+    }))
+
+    expect statuses.sorted() == [201, 409]
+    expect downloaded(ann, vocabulary, 2) == if statuses[0] == 201 { "t+h th+e" } else { "" }
+  })
+}
+
+test "whatever fails, a retraction that's sent again under its key makes one whole version" {
+  set_time_limit(5m)
+  with_table("t+h i+n th+e", (ann, vocabulary) => {
+    retrying = ann.with_header("idempotency-key", "k")
+    _ = simulate(() => retraction(retrying, vocabulary, "th", true))
+    expect scenarios.becomes_true(
+      5m,
+      () => retraction(retrying, vocabulary, "th", true).end is :status(201),
+    )
+    expect ann.get("{vocabulary}/versions").int_at("items.size") == 2
+    expect downloaded(ann, vocabulary, 1) == "t+h i+n th+e"
+    expect downloaded(ann, vocabulary, 2) == "i+n"
+  })
+}
