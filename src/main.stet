@@ -11,6 +11,7 @@ import server/session { Sessions }
 import server/session_sql
 import ./accounts
 import ./database
+import ./history
 import ./retractions
 import ./versions
 import ./proposals
@@ -24,6 +25,7 @@ fn add_routes(edit router: http.Router<Text>) {
   proposals.add_routes(edit router)
   versions.add_routes(edit router)
   retractions.add_routes(edit router)
+  history.add_routes(edit router)
   router.health("/healthz", () => true)
 }
 

@@ -1,0 +1,64 @@
+// Every merge that a vocabulary has had, with who added it and who retracted it.
+import json { Json }
+import sql { Row }
+import server/db { Page, Tx }
+import server/http
+import server/owned
+import server/verbs { Verbs }
+import ./access { Reader }
+import ./tokens { Token }
+import ./versions
+import ./vocabularies { Name }
+
+pub fn add_routes(edit router: http.Router<Text>) {
+  router.query("GET /teams/:team/vocabularies/:name/history", list_history)
+}
+
+// `position` counts all the merges that were ever added, so unlike a rank, it never changes.
+data Item {
+  position: Int,
+  left: Token,
+  right: Token,
+  token: Token,
+  added_in: Int,
+  added_by: Text,
+  approved_by: Text?,
+  added_at: Moment,
+  retracted_in: Int?,
+  retracted_by: Text?,
+  retracted_at: Moment?,
+}
+
+Item is Json
+
+Item is Row {
+  left as "left_token"
+  right as "right_token"
+}
+
+data Filter is http.Query { token: Token? = none, added_in: Int? = none, retracted_in: Int? = none }
+
+fn list_history(
+  reader: Reader,
+  edit tx: Tx,
+  name: Name,
+  filter: Filter,
+  paging: owned.Wanted<1_000>,
+) -> Page<Item> {
+  _ = vocabularies.find(edit tx, reader, name)
+  published = versions.versions(reader, name)
+  var rows: sql.Rows<Item> = """
+    select position, left_token, right_token, left_token || right_token as token,
+      added_in, addition.author as added_by, addition.approved_by, addition.published_at as added_at,
+      retracted_in, retraction.author as retracted_by, retraction.published_at as retracted_at
+    from {access.merges(reader)}
+    join {published} addition on addition.number = added_in
+    left join {published} retraction on retraction.number = retracted_in
+    where vocabulary = {name}
+    """
+
+  if filter.token is some(token) { rows = rows.where("token = {token}") }
+  if filter.added_in is some(number) { rows = rows.where("added_in = {number}") }
+  if filter.retracted_in is some(number) { rows = rows.where("retracted_in = {number}") }
+  tx.page<Item>(rows, "position", paging.page())
+}

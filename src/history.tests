@@ -1,0 +1,45 @@
+import server/scenarios { TestClient }
+import ./accounts { sign_up }
+import ./main { with_server }
+import ./proposals { approval, new_proposal, publish }
+import ./retractions { retraction }
+import ./teams { new_member, new_team }
+import ./vocabularies { new_vocabulary }
+
+with scenarios
+
+fn story(client: TestClient, path: Str) -> List<Text> {
+  json.decode<List<Item>>(client.get(path).json_at("items")).map(item => {
+    "{item.token.bytes.utf8_lossy()} +{item.added_in} {item.added_by}/{item.approved_by else "?"} -{item.retracted_in else 0} {item.retracted_by else "nobody"}"
+  })
+}
+
+test "the history names who added and who retracted each merge, even after they've left" {
+  with_server(() => {
+    ann = sign_up("ann")
+    team = new_team(ann)
+    vocabulary = new_vocabulary(ann, team)
+    (bo, cy) =
+      (new_member(ann, team, "bo", "researcher"), new_member(ann, team, "cy", "researcher"))
+    _ = publish(cy, new_vocabulary(ann, team, "french"), "l+e")
+
+    _ = approval(ann, new_proposal(bo, vocabulary, "t+h th+e i+n"))
+    _ = retraction(cy, vocabulary, "th", with_dependents: true)
+    _ = publish(ann, vocabulary, "t+h")
+    for name in ["bo", "cy"] { expect ann.delete("{team}/members/{name}").status() == 204 }
+
+    all = story(ann, "{vocabulary}/history")
+    expect all == [
+      "th +1 bo/ann -2 cy",
+      "the +1 bo/ann -2 cy",
+      "in +1 bo/ann -0 nobody",
+      "th +3 ann/ann -0 nobody",
+    ]
+    expect story(ann, "{vocabulary}/history?token=7468") == [all[0], all[3]]
+    expect story(ann, "{vocabulary}/history?added_in=3") == all[3..]
+    expect story(ann, "{vocabulary}/history?retracted_in=2") == all[..2]
+
+    next = ann.get("{vocabulary}/history?limit=3").text_at("next")
+    expect story(ann, "{vocabulary}/history?after={next}") == all[3..]
+  })
+}
