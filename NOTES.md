@@ -22,3 +22,4 @@
 - A retracted token may be proposed again, and then takes a new rank at the end.
 - Retracting the last merges publishes an empty version. There's no version 0.
 - Nothing deletes an account, a team, a vocabulary or a version.
+- A key belongs to its team. It works until an owner revokes it, even if whoever made it has left.

@@ -3,6 +3,7 @@
 import error
 import json { Json }
 import sql { Row }
+import server/api_keys_sql
 import server/db { Tx }
 import server/db_group
 import server/http { SignedIn }
@@ -25,7 +26,7 @@ pub type Seats = tables.Seats<Membership>
 
 // A member of the team in the path, whose role is at least `least`. Anyone outside the team
 // gets 404.
-pub check InTeam<least> { team: owned.Tenant, pub readonly id: Text, role: Role }
+pub check InTeam<least> { team: owned.Tenant, pub readonly caller: SignedIn<Text>, role: Role }
 
 pub type Reader = InTeam<0>
 pub type Researcher = InTeam<1>
@@ -40,7 +41,7 @@ pub InTeam<least> is verbs.Caller<Text> {
     (team, membership) = Seats.admit_in(edit tx, by.owner(), given.team)
     if Int(membership.role) < least { fail wrong_role() }
 
-    InTeam { team, id: by.id, role: membership.role }
+    InTeam { team, caller: by, role: membership.role }
   }
 
   fn rank(self) -> Int { Int(@role) }
@@ -97,13 +98,22 @@ pub fn seats(owner: Owner) -> sql.Writable<Seats> { Seats.writable(owner.team) }
 
 // An owner may remove anyone, and the others only themselves.
 pub fn removal(member: Reader, person_id: Str) -> sql.Statement {
-  if member.role is not :owner and member.id != person_id { fail wrong_role() }
+  if member.role is not :owner and member.caller.id != person_id { fail wrong_role() }
   "delete from {Seats.writable(member.team)} where who = {person_id}"
 }
 
 pub fn teams_owned_by(caller: SignedIn<Text>) -> sql.Rows<Seats> {
   Seats.rows_naming(caller.owner()).where("role = {Role.owner}")
 }
+
+// ## Scripts' keys
+
+// A key is a reader in its team.
+pub fn key_rights(owner: Owner) -> api_keys_sql.Rights {
+  api_keys_sql.tenant_key_rights(owner.team, Role.reader.name, Role.all.map(role => role.name))
+}
+
+pub fn key_holder(owner: Owner) -> owned.Tenant { owner.team }
 
 // ## Vocabularies
 

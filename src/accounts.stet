@@ -1,4 +1,5 @@
 // People's accounts and sessions.
+import server/api_keys_sql
 import server/auth
 import server/http { Anyone, NoLimit, Request, SignedIn }
 import server/members
@@ -7,8 +8,11 @@ import server/verbs { Verbs }
 
 pub const accounts = members_sql.Accounts {}
 
+// A bearer token is either a script's key or a person's session. A key only gets into the routes
+// whose `caller_kinds` has "key".
 pub fn sign_in(request: http.SignInRequest) -> auth.SignIn<Text> {
-  members_sql.identify_caller(request, accounts)
+  by_key = api_keys_sql.by_api_key(request.bearer(), members_sql.account_of)
+  if by_key is :unknown { members_sql.identify_caller(request, accounts) } else { by_key }
 }
 
 pub fn add_routes(edit router: http.Router<Text>) {

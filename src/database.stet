@@ -1,4 +1,5 @@
 // The tables. Every statement in the program is checked against them.
+import server/api_keys_sql
 import server/db
 import server/db_group
 import server/idempotency_sql
@@ -87,5 +88,7 @@ pub Migrations is db.Schema {
           foreign key (team, vocabulary, retracted_in) references version deferrable initially deferred)
         """,
     ),
+    api_keys_sql.create_table,
+    api_keys_sql.membership_foreign_key,
   ]
 }

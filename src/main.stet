@@ -11,6 +11,7 @@ import server/session { Sessions }
 import server/session_sql
 import ./accounts
 import ./database
+import ./script_keys
 import ./history
 import ./retractions
 import ./versions
@@ -26,6 +27,7 @@ fn add_routes(edit router: http.Router<Text>) {
   versions.add_routes(edit router)
   retractions.add_routes(edit router)
   history.add_routes(edit router)
+  script_keys.add_routes(edit router)
   router.health("/healthz", () => true)
 }
 

@@ -63,7 +63,7 @@ fn propose(researcher: Researcher, edit tx: Tx, name: Name, new: NewProposal) ->
   tx.execute("""
     insert into {access.writable_proposals(researcher)}
       (vocabulary, number, merges, merge_count, note, proposed_by, status)
-    values ({name}, {number}, {json.AsText(new.merges)}, {new.merges.size}, {new.note}, {researcher.id}, {Status.open})
+    values ({name}, {number}, {json.AsText(new.merges)}, {new.merges.size}, {new.note}, {researcher.caller.id}, {Status.open})
     """)
   Created(Proposed { number, status: :open })
 }
@@ -143,7 +143,7 @@ fn approve(
     author: origin.proposed_by,
     note: origin.note,
     proposal: number,
-    approved_by: researcher.id,
+    approved_by: researcher.caller.id,
   }
 
   Created(publishing.publish(edit tx, researcher, name, credit, ledger => {
@@ -191,7 +191,7 @@ fn close(
 
   tx.must_change("""
     update {proposal}
-    set status = {outcome}, reviewed_by = {researcher.id}, reviewed_at = now(), review_note = {review.note}
+    set status = {outcome}, reviewed_by = {researcher.caller.id}, reviewed_at = now(), review_note = {review.note}
     """)
   origin
 }

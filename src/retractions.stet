@@ -60,7 +60,7 @@ fn retract(researcher: Researcher, edit tx: Tx, name: Name, wanted: Retraction) 
     fail error.conflict("that isn't the latest version", code: "not_latest")
   }
 
-  credit = Credit { author: researcher.id, note: wanted.note }
+  credit = Credit { author: researcher.caller.id, note: wanted.note }
   published = publishing.publish(edit tx, researcher, name, credit, ledger => {
     ledger.retract(wanted.token, wanted.with_dependents)
   }) catch Refusal(refusal) {

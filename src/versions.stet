@@ -15,9 +15,12 @@ import ./publishing
 import ./vocabularies { Name }
 
 pub fn add_routes(edit router: http.Router<Text>) {
-  router.query("GET /teams/:team/vocabularies/:name/versions", list_versions)
-  router.query("GET /teams/:team/vocabularies/:name/versions/:number", show_version)
-  router.query("GET /teams/:team/vocabularies/:name/versions/:number/merges.csv", download)
+  // These are the only routes that take a script's key.
+  router.with(http.Options { caller_kinds: ["_", "key"] }, group => {
+    group.query("GET /teams/:team/vocabularies/:name/versions", list_versions)
+    group.query("GET /teams/:team/vocabularies/:name/versions/:number", show_version)
+    group.query("GET /teams/:team/vocabularies/:name/versions/:number/merges.csv", download)
+  })
 }
 
 pub data Version is Json, Row {
