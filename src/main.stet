@@ -11,23 +11,28 @@ import server/session { Sessions }
 import server/session_sql
 import ./accounts
 import ./database
-import ./script_keys
 import ./history
-import ./retractions
-import ./versions
 import ./proposals
-import ./vocabularies
+import ./retractions
+import ./script_keys
 import ./teams
+import ./versions
+import ./vocabularies
 
 fn add_routes(edit router: http.Router<Text>) {
   accounts.add_routes(edit router)
   teams.add_routes(edit router)
-  vocabularies.add_routes(edit router)
-  proposals.add_routes(edit router)
-  versions.add_routes(edit router)
-  retractions.add_routes(edit router)
-  history.add_routes(edit router)
   script_keys.add_routes(edit router)
+  vocabularies.add_routes(edit router)
+  history.add_routes(edit router)
+
+  // These may load a whole vocabulary, and write all of it (see slow/largest.py).
+  router.with(http.Options { time_limit: 5m, cpu: 10s, memory: 1 << 30 }, group => {
+    proposals.add_routes(edit group)
+    retractions.add_routes(edit group)
+    versions.add_routes(edit group)
+  })
+
   router.health("/healthz", () => true)
 }
 

@@ -1,0 +1,93 @@
+#!/usr/bin/env python3
+"""Takes a table of GPT-2's size through the built server. slow/largest.py does so at the limits."""
+import contextlib
+import json
+import os
+import subprocess
+import time
+import urllib.error
+import urllib.request
+
+
+def call(token, path, body=None, status=200):
+    headers = {"content-type": "application/json"}
+    if token:
+        headers["authorization"] = f"Bearer {token}"
+    data = None if body is None else json.dumps(body, separators=(",", ":")).encode()
+    started = time.monotonic()
+    try:
+        reply = urllib.request.urlopen(urllib.request.Request(os.environ["URL"] + path, data, headers))
+    except urllib.error.HTTPError as refusal:
+        reply = refusal
+    content = reply.read()
+    print(f"{time.monotonic() - started:6.2f} s  {reply.status}  {path.split('/english')[-1][:60]}", flush=True)
+    assert reply.status == status, content[:300]
+    return json.loads(content) if "json" in reply.headers["content-type"] else content.decode()
+
+
+@contextlib.contextmanager
+def server():
+    process = subprocess.Popen([os.environ["PROGRAM"]])
+    try:
+        for _ in range(300):
+            with contextlib.suppress(OSError):
+                urllib.request.urlopen(os.environ["URL"] + "/healthz")
+                break
+            time.sleep(0.1)
+        yield
+    finally:
+        process.terminate()
+        process.wait()
+
+
+def tree(count, stem_size):
+    """Returns merges that all depend on the first: a stem, and then a tree that grows from it."""
+    merges = [(b"a" * size, b"a") for size in range(1, stem_size)]
+    tokens = [b"a" * stem_size]
+    while len(merges) < count:
+        parent, byte = divmod(len(tokens) - 1, 256)
+        merges.append((tokens[parent], bytes([byte])))
+        tokens.append(tokens[parent] + bytes([byte]))
+    return merges
+
+
+def as_csv(merges):
+    rows = (f"{rank},{a.hex()},{b.hex()},{(a + b).hex()}\r\n" for rank, (a, b) in enumerate(merges))
+    return "rank,left,right,token\r\n" + "".join(rows)
+
+
+def go_through(name, merges, batch_size):
+    """Publishes the merges, retracts one and then all, and returns the token and the vocabulary."""
+    login = {"name": name, "password": "a long password"}
+    me = call(None, "/accounts", login)["token"]
+    team = "/teams/" + call(me, "/teams", {"name": "lab"}, 201)["id"]
+    key = call(me, team + "/keys", {"label": "job", "password": login["password"]}, 201)["key"]
+    call(me, team + "/vocabularies", {"name": "english"}, 201)
+    vocabulary = team + "/vocabularies/english"
+
+    for start in range(0, len(merges), batch_size):
+        batch = [{"left": a.hex(), "right": b.hex()} for a, b in merges[start : start + batch_size]]
+        number = call(me, vocabulary + "/proposals", {"merges": batch}, 201)["number"]
+        assert call(me, f"{vocabulary}/proposals/{number}")["merges"] == batch
+        full = call(me, f"{vocabulary}/proposals/{number}/approve", {}, 201)["number"]
+
+    # Nothing depends on the merge in the middle, and everything does on the first.
+    middle = len(merges) // 2
+    rest = merges[:middle] + merges[middle + 1 :]
+    leaf, root = b"".join(merges[middle]).hex(), b"".join(merges[0]).hex()
+    call(me, vocabulary + "/retractions", {"token": leaf}, 201)
+    dependents = call(me, vocabulary + "/retractions", {"token": root}, 409)["dependents"]
+    assert [each["rank"] for each in dependents] == list(range(1, len(rest)))
+    call(me, vocabulary + "/retractions", {"token": root, "with_dependents": True}, 201)
+
+    for number, expected in [(full, merges), (full + 1, rest), (full + 2, [])]:
+        assert call(key, f"{vocabulary}/versions/{number}/merges.csv") == as_csv(expected)
+    assert len(call(me, vocabulary + "/history")["items"]) == 1000
+    [item] = call(me, f"{vocabulary}/history?token={leaf}")["items"]
+    assert item["retracted_in"] == full + 1 and item["retracted_by"] == name
+    return me, vocabulary
+
+
+if __name__ == "__main__":
+    with server():
+        go_through("ann", tree(50_000, stem_size=4), batch_size=50_000)
