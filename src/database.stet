@@ -2,6 +2,7 @@
 import server/api_keys_sql
 import server/db
 import server/db_group
+import server/db_rules
 import server/idempotency_sql
 import server/members_sql
 import server/owned
@@ -72,6 +73,9 @@ pub Migrations is db.Schema {
           foreign key (team, vocabulary, proposal) references proposal)
         """,
     ),
+
+    // Give this table no other index that begins with (team, vocabulary). Until it has statistics,
+    // Postgres may use that one to find each row by position, and a large retraction takes minutes.
     db.step(
       "create_merge",
       """
@@ -90,5 +94,35 @@ pub Migrations is db.Schema {
     ),
     api_keys_sql.create_table,
     api_keys_sql.membership_foreign_key,
+
+    // The database keeps published versions as they are too, whatever writes to it. A merge can't
+    // be slipped into an old version, or out of one, because that version's counts are final.
+    db_rules.on_update("version_is_final", "version", "false"),
+    db_rules.on_delete("version_is_kept", "version", "false"),
+    db_rules.on_delete("merge_is_kept", "merge", "false"),
+    db_rules.on_update(
+      "merge_is_only_retracted",
+      "merge",
+      """
+        old.retracted_in is null
+          and new.team = old.team and new.vocabulary = old.vocabulary
+          and new.position = old.position and new.added_in = old.added_in
+          and new.left_token = old.left_token and new.right_token = old.right_token
+        """,
+    ),
+    db_rules.always(
+      "version_counts_its_merges",
+      "version",
+      """
+        added = (
+          select count(*) from merge
+          where merge.team = version.team and merge.vocabulary = version.vocabulary
+            and merge.added_in = version.number)
+        and retracted = (
+          select count(*) from merge
+          where merge.team = version.team and merge.vocabulary = version.vocabulary
+            and merge.retracted_in = version.number)
+        """,
+    ),
   ]
 }

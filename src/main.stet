@@ -27,7 +27,7 @@ fn add_routes(edit router: http.Router<Text>) {
   history.add_routes(edit router)
 
   // These may load a whole vocabulary, and write all of it (see slow/largest.py).
-  router.with(http.Options { time_limit: 5m, cpu: 10s, memory: 1 << 30 }, group => {
+  router.with(http.Options { time_limit: 5m, cpu: 30s, memory: 1 << 30 }, group => {
     proposals.add_routes(edit group)
     retractions.add_routes(edit group)
     versions.add_routes(edit group)
@@ -49,6 +49,9 @@ fn main() {
   // Admitting a member locks their team, so one team's writes take turns. At serializable, a long
   // publication could conflict with other teams' writes and have to start again.
   var opened = db.open_from_settings(db.all_read_committed())
+
+  // Working out which rows of a full vocabulary to save takes seconds, between two statements.
+  opened.idle_transaction_timeout = 60s
   opened.migrate<database.Migrations>()
 
   cores.each(config.core_count(port), _ => {
