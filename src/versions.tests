@@ -78,3 +78,13 @@ test "a version names its proposer and its approver" {
     expect ann.get("{team}/vocabularies/french/versions").status() == 404
   })
 }
+
+test "two teams' vocabularies of one name have their own tables" {
+  with_server(() => {
+    (ann, bo) = (sign_up("ann"), sign_up("bo"))
+    (anns, bos) = (new_vocabulary(ann, new_team(ann)), new_vocabulary(bo, new_team(bo)))
+    expect publish(ann, anns, "t+h") == 1 and publish(bo, bos, "i+n") == 1
+    expect downloaded(ann, anns, 1) == "t+h" and downloaded(bo, bos, 1) == "i+n"
+    expect bo.get("{anns}/versions/1/merges.csv").status() == 404
+  })
+}
