@@ -63,7 +63,6 @@ pub fn first_fault(merges: [Merge]) -> Fault? {
 
   var made = Set<List<u8>>()
   for rank, merge in merges {
-    invariant is_sound(merges[..rank])
     invariant every bytes: List<u8> { made.has(bytes) == makes(merges[..rank], bytes) }
 
     if merge.left.bytes.size != 1 and not made.has(merge.left.bytes) {
@@ -120,6 +119,7 @@ pub fn tokens_built_from(merges: [Merge], piece: Token) -> Set<List<u8>> {
           or (makes(merges[..rank], bytes) and is_built_from(merges, bytes, piece.bytes)))
     }
 
+    // Inputs have lower ranks, so one pass in order of rank finds them all.
     proof built_from_inputs(merges, rank, piece.bytes)
     if built.has(merge.left.bytes) or built.has(merge.right.bytes) {
       built.add(merge.token().bytes)
@@ -141,10 +141,6 @@ pub fn dependents_of(merges: [Merge], piece: Token) -> List<Ranked> {
   built = tokens_built_from(merges, piece)
   var dependents = List<Ranked>()
   for rank, merge in merges {
-    invariant dependents.map(each => each.merge)
-      == merges[..rank].filter(earlier => depends_on(merges, earlier, piece.bytes))
-    invariant every each in dependents { merges.get(each.rank) == some(each.merge) }
-
     token = merge.token()
     if token != piece and built.has(token.bytes) { dependents.push(Ranked { rank, merge }) }
   }

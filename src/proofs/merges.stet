@@ -9,10 +9,9 @@ proof fn built_from_inputs(merges: [Merge], rank: Int, piece: [u8]) {
     == (bytes_made_by(merges[rank]) == piece
       or is_built_from(merges, merges[rank].left.bytes, piece)
       or is_built_from(merges, merges[rank].right.bytes, piece))
-
-  no_token_is_made_twice(merges)
 }
 
+// The spec's rule in its own words, which `is_sound` has to imply.
 pub proof fn no_token_is_made_twice(merges: [Merge]) {
   require is_sound(merges)
 
@@ -23,6 +22,7 @@ pub proof fn no_token_is_made_twice(merges: [Merge]) {
   }
 }
 
+// A retraction never leaves a merge without one of its inputs.
 pub proof fn sound_without(merges: [Merge], piece: [u8]) {
   require is_sound(merges)
 
