@@ -5,7 +5,6 @@ limits src/main.stet
   may listen on ($HOST or 127.0.0.1):($PORT or 8080)
   may connect to $DATABASE_URL
 
-
   // One file says which rows a statement can reach.
   only src/access may use server/tables, members_sql.member_names, api_keys_sql.tenant_key_rights
   only src/publishing may use src/access.ledger_key, src/access.writable_versions

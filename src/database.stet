@@ -88,8 +88,10 @@ pub Migrations is db.Schema {
           added_in bigint not null,
           retracted_in bigint check (retracted_in > added_in),
           primary key (team, vocabulary, position),
-          foreign key (team, vocabulary, added_in) references version deferrable initially deferred,
-          foreign key (team, vocabulary, retracted_in) references version deferrable initially deferred)
+          foreign key (team, vocabulary, added_in) references version
+            deferrable initially deferred,
+          foreign key (team, vocabulary, retracted_in) references version
+            deferrable initially deferred)
         """,
     ),
     api_keys_sql.create_table,

@@ -49,7 +49,8 @@ fn list_history(
   published = versions.versions(reader, name)
   var rows: sql.Rows<Item> = """
     select position, left_token, right_token, left_token || right_token as token,
-      added_in, addition.author as added_by, addition.approved_by, addition.published_at as added_at,
+      added_in, addition.author as added_by, addition.approved_by,
+      addition.published_at as added_at,
       retracted_in, retraction.author as retracted_by, retraction.published_at as retracted_at
     from {access.merges(reader)}
     join {published} addition on addition.number = added_in

@@ -10,7 +10,9 @@ with scenarios
 
 fn story(client: TestClient, path: Str) -> List<Text> {
   json.decode<List<Item>>(client.get(path).json_at("items")).map(item => {
-    "{item.token.bytes.utf8_lossy()} +{item.added_in} {item.added_by}/{item.approved_by else "?"} -{item.retracted_in else 0} {item.retracted_by else "nobody"}"
+    added = "+{item.added_in} {item.added_by}/{item.approved_by else "?"}"
+    retracted = "-{item.retracted_in else 0} {item.retracted_by else "nobody"}"
+    "{item.token.bytes.utf8_lossy()} {added} {retracted}"
   })
 }
 

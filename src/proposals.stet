@@ -63,7 +63,8 @@ fn propose(researcher: Researcher, edit tx: Tx, name: Name, new: NewProposal) ->
   tx.execute("""
     insert into {access.writable_proposals(researcher)}
       (vocabulary, number, merges, merge_count, note, proposed_by, status)
-    values ({name}, {number}, {json.AsText(new.merges)}, {new.merges.size}, {new.note}, {researcher.caller.id}, {Status.open})
+    values ({name}, {number}, {json.AsText(new.merges)}, {new.merges.size}, {new.note},
+      {researcher.caller.id}, {Status.open})
     """)
   Created(Proposed { number, status: :open })
 }
@@ -118,11 +119,8 @@ fn show_proposal(reader: Reader, edit tx: Tx, name: Name, number: Int) -> Propos
 }
 
 fn merges_in<least>(edit tx: Tx, member: InTeam<least>, name: Name, number: Int) -> List<Merge> {
-  row.required(
-    tx.one<json.AsText<List<Merge>>>(
-      "select merges from {access.proposals(member)} where vocabulary = {name} and number = {number}"
-    )
-  ).value
+  proposal = access.proposals(member).where("vocabulary = {name} and number = {number}")
+  row.required(tx.one<json.AsText<List<Merge>>>("select merges from {proposal}")).value
 }
 
 // ## Reviewing
@@ -191,7 +189,8 @@ fn close(
 
   tx.must_change("""
     update {proposal}
-    set status = {outcome}, reviewed_by = {researcher.caller.id}, reviewed_at = now(), review_note = {review.note}
+    set status = {outcome}, reviewed_by = {researcher.caller.id}, reviewed_at = now(),
+      review_note = {review.note}
     """)
   origin
 }

@@ -7,7 +7,8 @@ with scenarios
 
 // Returns the new team's path.
 pub fn new_team(owner: TestClient) -> Text {
-  "/teams/{owner.post("/teams", json.object().put("name", "{owner.name}'s lab").finish()).text_at("id")}"
+  body = json.object().put("name", "{owner.name}'s lab").finish()
+  "/teams/{owner.post("/teams", body).text_at("id")}"
 }
 
 pub fn give_role(owner: TestClient, team: Str, name: Str, role: Str) -> Int {
