@@ -1,3 +1,74 @@
 # Shared Merge Table Ledger
 
-An HTTP service on Postgres, where teams propose, review and retract the merges of a tokenizer's vocabulary, and training jobs download numbered versions that never change.
+An HTTP service on Postgres, where teams propose, review and retract the merges of a tokenizer's vocabulary, and training jobs download numbered versions that never change. A token is a string of bytes, written in hex, and a merge joins a `left` and a `right` token. NOTES.md has the rules and the open questions.
+
+## Running it
+`stet build` writes tmp/main. It needs Postgres 14 or later, and makes its own tables.
+
+    DATABASE_URL=postgres://me@localhost/ledger tmp/main
+
+Without a database at hand, `kit/bin/with-database tmp/main` starts one for development. The server listens on `HOST` and `PORT`, or 127.0.0.1:8080, and `HOSTS` lists the names that it answers to. Anyone who can reach it can sign up.
+
+This publishes `t+h`, `th+e` and `i+n`, retracts `th`, and downloads both versions:
+
+```sh
+S=http://127.0.0.1:8080
+field() { python3 -c "import json, sys; print(json.load(sys.stdin)['$1'])"; }
+ME=$(curl -s $S/accounts --json '{"name":"ann","password":"a long password"}' | field token)
+ann() { curl -s -w '\n' -H "Authorization: Bearer $ME" "$@"; }
+
+TEAM=$S/teams/$(ann $S/teams --json '{"name":"Lab"}' | field id)
+ann $TEAM/vocabularies --json '{"name":"english"}'
+V=$TEAM/vocabularies/english
+ann $V/proposals --json '{"merges":[{"left":"74","right":"68"},{"left":"7468","right":"65"},{"left":"69","right":"6e"}]}'
+ann $V/proposals/1/approve --json '{}'
+ann $V/retractions --json '{"token":"7468"}'    # refused, with a list of its dependents
+ann $V/retractions --json '{"token":"7468","with_dependents":true}'
+ann $V/history
+
+KEY=$(ann $TEAM/keys --json '{"label":"training","password":"a long password"}' | field key)
+curl -s -H "Authorization: Bearer $KEY" $V/versions/1/merges.csv $V/versions/2/merges.csv
+```
+
+## Routes
+T stands for `/teams/:team`, and V for `T/vocabularies/:name`. A member is a `reader`, a `researcher` or an `owner`, and each role may do what the earlier ones may. Fields in brackets are optional.
+
+| Route | Who | What it takes and does |
+|-|-|-|
+| `POST /accounts`, `POST /login` | anyone | `name`, `password`. Returns a bearer `token`, which `POST /logout` ends |
+| `POST /teams`, `GET /teams` | signed in | `name`. Makes a team that you own, or lists yours |
+| `GET T/members` | reader | |
+| `PUT T/members/:name` | owner | `role`. Adds the account, or changes its role |
+| `DELETE T/members/:name` | owner, or that member | |
+| `POST T/keys` | owner | `label`, your `password`. Returns a script's `key`, only this once |
+| `GET T/keys`, `DELETE T/keys/:id` | owner | |
+| `POST T/vocabularies` | researcher | `name`, of up to 64 of `a-z 0-9 - _ .` |
+| `GET T/vocabularies`, `GET V` | reader | Each has its `latest_version` |
+| `POST V/proposals` | researcher | `merges`, [`note`] |
+| `GET V/proposals`, `GET V/proposals/:number` | reader | The list takes [`?status=`] `open`, `approved` or `rejected` |
+| `POST V/proposals/:number/approve` | researcher | [`note`]. Publishes a version in which its merges take the next ranks |
+| `POST V/proposals/:number/reject` | researcher | [`note`] |
+| `POST V/retractions` | researcher | `token`, [`with_dependents`, `note`, `if_latest`]. Publishes a version without the merge that makes that token. With `if_latest`, it's refused unless that's still the latest version |
+| `GET V/versions`, `GET V/versions/:number` | reader or key | |
+| `GET V/versions/:number/merges.csv` | reader or key | The columns are `rank,left,right,token` |
+| `GET V/history` | reader | Each merge, with who added and who retracted it. It takes [`?token=`, `?added_in=`, `?retracted_in=`] |
+
+A list has `items`, and a `next` to send as `?after=`. An error has a code in `error`, and a `message`. A merge that doesn't fit gets 409 `unknown_input` or `duplicate_token`, whose `field` says which merge it is. A retraction gets 409 `no_such_merge`, `not_latest`, or `has_dependents` with the `dependents` and their ranks. To retry a proposal, a review or a retraction safely, send an `Idempotency-Key` header.
+
+## Limits
+A token has up to 1,024 bytes, a note 2,000 characters and a proposal 16 MiB of JSON. A vocabulary holds 300,000 merges and 8 MiB of tokens, counting retracted ones, and 100 open proposals. A team has up to 1,000 vocabularies, and someone who owns 100 teams can't make another.
+
+Each publication loads the whole vocabulary, and the team's other writes wait for it. For a full vocabulary, a download took under a second and a small change about 5 s. Approving all of it at once took 40 s, retracting all of it 90 s, and the server used up to 900 MB.
+
+## What's proved
+These are proved of a vocabulary's ledger in memory, which every publication goes through.
+- In each version that's published, every merge's inputs are base bytes or tokens of lower rank, and no two merges make the same token. A table is a list whose positions are its ranks, so those have no gaps or repeats.
+- Added merges are refused just when they'd break that. Otherwise they take the next ranks, in order.
+- A retraction is refused just when no merge makes the token, or when others depend on it and weren't to go too. The list then has exactly those, with their ranks. Otherwise it takes out that merge and its dependents and no others, and the rest keep their order.
+- Each publication makes exactly one new version, and leaves the table of every earlier one as it was.
+
+## What's checked at run time
+A ledger's rules are checked as it's loaded for a change, and again as it's saved. The database refuses to change or delete a published version or its merges, whichever program asks, unless that one drops the rules or truncates the tables.
+
+## What's only tested
+Saving and loading the rows, the HTTP routes, hex and the CSV file, the names in the history, roles and keys, keeping teams apart, the quotas, and what happens when people act at once or the server fails partway. test/real_size.py takes 50,000 merges through the built server, and slow/largest.py fills vocabularies to their limits.
