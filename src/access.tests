@@ -22,6 +22,7 @@ fn set_up_team(name: Str) -> Customer {
   vocabulary = new_vocabulary(researcher, team, "{name.lower_ascii()}-words")
   _ = publish(researcher, vocabulary, "t+h th+e i+n")
   _ = retraction(researcher, vocabulary, "in")
+  _ = researcher.post("{new_proposal(researcher, vocabulary, "o+n")}/reject", "\{}")
   _ = new_proposal(researcher, vocabulary, "e+r")
 
   Customer {
