@@ -7,7 +7,11 @@ pub const max_bytes = 1024
 pub data Token { bytes: List<u8> } where bytes.size >= 1
 
 pub Token is Shown {
-  fn text(self) -> Text { codec.hex(@bytes) }
+  fn text(self) -> Text {
+    claim result == codec.hex_of(@bytes)
+
+    codec.hex(@bytes)
+  }
 }
 
 pub Token is FromText {
@@ -17,6 +21,13 @@ pub Token is FromText {
     if not (2 <= text.size <= 2 * max_bytes) { return none }
     Token { bytes: try codec.from_hex(text) }
   }
+}
+
+// A token that's saved or sent is read back as the same bytes.
+pub proof fn reads_back(token: Token) {
+  require token.bytes.size <= max_bytes
+
+  claim Token.read(token.text()) == some(token)
 }
 
 expect Token.read("00Ff") == Token { bytes: [0, 255] }

@@ -1,5 +1,4 @@
 // Published versions, and their tables as downloads.
-import csv
 import error
 import json { Json }
 import sql { Row }
@@ -10,8 +9,8 @@ import server/sheets
 import server/verbs { Verbs }
 import ./access { Reader }
 import ./ledger
-import ./merges { Merge }
 import ./publishing
+import ./table_file
 import ./vocabularies { Name }
 
 pub fn add_routes(edit router: http.Router<Text>) {
@@ -70,16 +69,5 @@ fn download(reader: Reader, edit tx: Tx, name: Name, number: Int) -> http.Respon
     fail error.other("a published version's stored merges have changed")
   }
 
-  sheets.download("{name}-v{number}.csv", sheet_of(pinned))
-}
-
-// Training jobs may keep a checksum of this file, so its bytes mustn't change between releases.
-fn sheet_of(pinned: [Merge]) -> csv.Writer {
-  var sheet = csv.Writer.for_programs(',')
-  sheet.write_row(["rank", "left", "right", "token"])
-  for rank, merge in pinned {
-    sheet.write_row(["{rank}", "{merge.left}", "{merge.right}", "{merge.token()}"])
-  }
-
-  sheet
+  sheets.download("{name}-v{number}.csv", table_file.sheet_of(pinned))
 }
