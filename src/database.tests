@@ -11,12 +11,15 @@ import ./vocabularies { new_vocabulary }
 
 with scenarios
 
+// Sends a statement straight to the scene's database, as another program would.
+pub fn send_directly(statement: sql.Statement) {
+  with db.Pool = db.new_pool(), db.Db = test_db.of_scene() { _ = db.execute(statement) }
+}
+
 fn breaks(rule: Str, statement: sql.Statement) -> Bool {
-  with db.Pool = db.new_pool(), db.Db = test_db.of_scene() {
-    _ = db.execute(statement) catch e {
-      expect "{e}".contains(rule)
-      return true
-    }
+  send_directly(statement) catch e {
+    expect "{e}".contains(rule)
+    return true
   }
 
   false

@@ -51,9 +51,42 @@ fn damaged() -> error.Error { error.other("a vocabulary's stored merges break it
 
 // ## Reading
 
+data Placed is Row { position: Int, entry: Entry }
+
+spec fn is_in_order(rows: [Placed]) -> Bool {
+  every at in 1..rows.size { rows[at - 1].position < rows[at].position }
+}
+
+fn select_rows<least>(edit tx: Tx, member: InTeam<least>, name: Str) -> List<Placed> {
+  tx.all<Placed>(
+    "select * from {access.merges(member)} where vocabulary = {name} order by position"
+  )
+}
+
+// Ranks come from the order of the rows. A proof can't see a statement's `order by`, so this tests
+// it.
+fn entries_in(take rows: List<Placed>) -> List<Entry>? {
+  claim (result is not none) == is_in_order(old rows)
+  claim if result is some(entries) { entries == (old rows).map(row => row.entry) }
+
+  for at in 1..rows.size {
+    if rows[at - 1].position >= rows[at].position { return none }
+  }
+
+  var entries = List<Entry>()
+  for row in take rows { entries.push(take row.entry) }
+  entries
+}
+
 // Returns a vocabulary's entries in order, including the retracted ones.
 pub fn entries<least>(edit tx: Tx, member: InTeam<least>, name: Str) -> List<Entry> {
-  tx.all<Entry>("select * from {access.merges(member)} where vocabulary = {name} order by position")
+  claim if succeeds {
+    any select_rows<least>(_, _, selected) returned rows {
+      selected == name and is_in_order(rows) and result == rows.map(row => row.entry)
+    }
+  }
+
+  entries_in(select_rows(edit tx, member, name)) else fail damaged()
 }
 
 // Returns a vocabulary's ledger, which stays current while the researcher's change has the team

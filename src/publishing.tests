@@ -28,3 +28,16 @@ test "rows with a gap in their positions aren't a ledger" {
   _ = stored.entries.swap_remove(0)
   expect not stored.is_valid()
 }
+
+fn is_read(positions: [Int]) -> Bool {
+  entry = Entry { merge: merges_of("t+h")[0], added_in: 1 }
+  entries_in(positions.map(position => Placed { position, entry })) is not none
+}
+
+test is_read {
+  []        => true
+  [0, 1, 2] => true
+  [0, 2, 1] => false
+  [1, 0, 2] => false
+  [0, 0]    => false
+}

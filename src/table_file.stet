@@ -4,9 +4,11 @@ part proofs/table_file
 
 import codec
 import csv
+import server/http
+import server/sheets
 import ./merges { Merge, bytes_made_by }
 
-pub spec fn line_of(rank: Int, merge: Merge) -> [u8] {
+spec fn line_of(rank: Int, merge: Merge) -> [u8] {
   signed_decimal(rank)
     + ","
     + codec.hex_of(merge.left.bytes)
@@ -23,7 +25,13 @@ pub spec fn file_of(merges: [Merge]) -> [u8] {
   file_of(merges[..merges.size - 1]) + line_of(merges.size - 1, last)
 }
 
-pub fn sheet_of(merges: [Merge]) -> csv.Writer {
+pub fn download(file_name: Str, merges: [Merge]) -> http.Response {
+  claim result.bytes() is some(body) and body == file_of(merges)
+
+  sheets.download(file_name, sheet_of(merges))
+}
+
+fn sheet_of(merges: [Merge]) -> csv.Writer {
   claim result.pending_text() == file_of(merges)
 
   var sheet = csv.Writer.for_programs(',')

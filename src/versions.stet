@@ -5,12 +5,12 @@ import sql { Row }
 import server/db { Page, Tx }
 import server/http
 import server/owned
-import server/sheets
 import server/verbs { Verbs }
 import ./access { Reader }
-import ./ledger
+import ./ledger { table_of }
+import ./merges { Merge, first_fault, is_sound }
 import ./publishing
-import ./table_file
+import ./table_file { file_of }
 import ./vocabularies { Name }
 
 pub fn add_routes(edit router: http.Router<Text>) {
@@ -63,11 +63,28 @@ fn show_version(reader: Reader, edit tx: Tx, name: Name, number: Int) -> Version
 }
 
 fn download(reader: Reader, edit tx: Tx, name: Name, number: Int) -> http.Response {
-  version = show_version(reader, edit tx, name, number)
-  pinned = ledger.table_at(publishing.entries(edit tx, reader, name), number)
-  if pinned.size != version.merge_count {
-    fail error.other("a published version's stored merges have changed")
+  // The body is the table of the version that was asked for, and that table keeps the rules.
+  claim if succeeds {
+    any publishing.entries<0>(_, _, loaded) returned entries {
+      loaded == name
+        and result.bytes() is some(body)
+        and body == file_of(table_of(entries, number))
+        and is_sound(table_of(entries, number))
+    }
   }
 
-  sheets.download("{name}-v{number}.csv", table_file.sheet_of(pinned))
+  version = show_version(reader, edit tx, name, number)
+  pinned = ledger.table_at(publishing.entries(edit tx, reader, name), number)
+  if not version.could_have(pinned) {
+    fail error.other("a published version's stored merges are damaged")
+  }
+
+  table_file.download("{name}-v{number}.csv", pinned)
+}
+
+// Only another program could have saved a table that fails this.
+fn Version.could_have(self, table: [Merge]) -> Bool {
+  claim result == (table.size == @merge_count and is_sound(table))
+
+  table.size == @merge_count and first_fault(table) is none
 }

@@ -1,6 +1,7 @@
 import codec
 import server/scenarios { TestClient, kill, start }
 import ./accounts { sign_up }
+import ./database { send_directly }
 import ./main { with_server }
 import ./proposals { approval, new_proposal, publish }
 import ./teams { new_member, new_team }
@@ -86,5 +87,26 @@ test "two teams' vocabularies of one name have their own tables" {
     expect publish(ann, anns, "t+h") == 1 and publish(bo, bos, "i+n") == 1
     expect downloaded(ann, anns, 1) == "t+h" and downloaded(bo, bos, 1) == "i+n"
     expect bo.get("{anns}/versions/1/merges.csv").status() == 404
+  })
+}
+
+test "a table that breaks the rules isn't downloaded, if another program has published one" {
+  with_server(() => {
+    ann = sign_up("ann")
+    vocabulary = new_vocabulary(ann, new_team(ann))
+    _ = publish(ann, vocabulary, "t+h")
+
+    // Version 2 adds in+g, whose input doesn't exist, or a second t+h.
+    (left, right) = each(("696e", "67"), ("74", "68"))
+    send_directly("""
+      with head as (update vocabulary set latest_version = 2),
+        added as (insert into merge select team, name, 1, {left}, {right}, 2 from vocabulary)
+      insert into version (team, vocabulary, number, merge_count, added, retracted, author, note)
+      select team, vocabulary, 2, 2, 1, 0, author, '' from version
+      """)
+
+    expect ann.get("{vocabulary}/versions/2").int_at("merge_count") == 2
+    expect ann.get("{vocabulary}/versions/2/merges.csv").status() == 500
+    expect downloaded(ann, vocabulary, 1) == "t+h"
   })
 }
