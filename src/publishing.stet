@@ -40,6 +40,11 @@ fn Stored.of(ledger: Ledger) -> Stored {
 fn Stored.ledger(self) -> Ledger? {
   claim if result is some(ledger) { holds(self, ledger) }
 
+  // Whatever ledger was saved is loaded again.
+  claim every ledger: Ledger {
+    if holds(self, ledger) { result == some(ledger) }
+  }
+
   var entries = List<Entry>()
   for position in 0..@entries.size { entries.push(try @entries.get(position)) }
   Ledger.of(@head.latest_version, entries)
@@ -124,19 +129,54 @@ pub data Published is Json, Row { number: Int, merge_count: Int, added: Int, ret
 
 data VersionRow is Row { vocabulary: Text, published: Published, credit: Credit }
 
+spec fn keeps_versions(before: Ledger, after: Ledger) -> Bool {
+  every version: Int {
+    if version <= before.latest {
+      table_of(after.entries, version) == table_of(before.entries, version)
+    }
+  }
+}
+
+// The history takes its names from the versions that an entry names. So earlier entries stay, and
+// whatever is added or retracted names the new version.
+spec fn keeps_history(before: Ledger, after: Ledger) -> Bool {
+  after.entries.size >= before.entries.size and every at, entry in after.entries {
+    match before.entries.get(at) {
+      some(was) => entry == was
+        or (was.retracted_in is none and entry == Entry { ..was, retracted_in: after.latest })
+      none => entry.added_in == after.latest and entry.retracted_in is none
+    }
+  }
+}
+
 // These claims are proved for each `change` that the program passes.
 fn keep_rules<E>(edit ledger: Ledger, change: pure fn(edit Ledger) fails E | error.Error) {
   claim if succeeds {
     ledger.latest == (old ledger).latest + 1 and is_sound(ledger.current())
   }
 
-  claim every version: Int {
-    if version <= (old ledger).latest {
-      table_of(ledger.entries, version) == table_of((old ledger).entries, version)
-    }
-  }
+  claim keeps_versions(old ledger, ledger)
+  claim if succeeds { keeps_history(old ledger, ledger) }
 
   change(edit ledger)
+}
+
+// Changes the rows that are to be saved, and describes their new version.
+fn Stored.publish<E>(edit self, change: pure fn(edit Ledger) fails E | error.Error) -> Published {
+  claim if succeeds {
+    (old self).ledger() is some(before)
+      and @ledger() is some(after)
+      and after.latest == before.latest + 1
+      and keeps_versions(before, after)
+      and keeps_history(before, after)
+      and result.number == after.latest
+      and result.merge_count == after.current().size
+  }
+
+  var ledger = @ledger() else fail damaged()
+  keep_rules(edit ledger, change)
+  self = Stored.of(ledger)
+  describe_latest(ledger)
 }
 
 // Locks the vocabulary, and saves the one new version that `change` makes. It fails with 404 if the
@@ -155,12 +195,7 @@ pub fn publish<E>(
     Stored {},
     Stored.tables,
     Stored.is_valid,
-    stored => {
-      var ledger = stored.ledger() else fail damaged()
-      keep_rules(edit ledger, change)
-      stored = Stored.of(ledger)
-      describe_latest(ledger)
-    },
+    stored => stored.publish(change),
   )
 
   tx.insert(access.writable_versions(researcher), VersionRow {
