@@ -12,6 +12,11 @@ pub fn sign_up(name: Str) -> TestClient {
   as_user(name).with_login(anonymous().post("/accounts", login_of(name)))
 }
 
+// Starts another session.
+pub fn log_in(name: Str) -> TestClient {
+  as_user(name).with_login(anonymous().post("/login", login_of(name)))
+}
+
 test "a name can only be taken once" {
   with_server(() => {
     expect anonymous().post("/accounts", login_of("ann")).text_at("name") == "ann"
@@ -23,7 +28,7 @@ test "a session needs the password, and ends at logout" {
   with_server(() => {
     _ = sign_up("ann")
     expect anonymous().post("/login", login_of("ann", "a wrong password")).status() == 401
-    ann = as_user("ann").with_login(anonymous().post("/login", login_of("ann")))
+    ann = log_in("ann")
     expect ann.get("/teams").status() == 200
     expect ann.post("/logout", "").status() == 204
     expect ann.get("/teams").status() == 401

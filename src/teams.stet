@@ -27,6 +27,8 @@ data NewTeam is Json { name: TeamName }
 data Team is Json, Row { id: Id<Teams>, name: Text }
 
 fn add_team(caller: SignedIn<Text>, edit tx: Tx, new: NewTeam) -> Created<Team> {
+  // There's no team to lock yet, and the caller's other sessions may be making one too.
+  tx.lock(caller.owner())
   count = row.required(tx.one<Int>("select count(*) from {access.teams_owned_by(caller)}"))
   if count >= max_owned_teams {
     fail error.conflict("you own too many teams", code: "over_quota")

@@ -1,6 +1,6 @@
 import tasks
 import server/scenarios { TestClient }
-import ./accounts { sign_up }
+import ./accounts { log_in, sign_up }
 import ./main { with_server }
 
 with scenarios
@@ -63,5 +63,18 @@ test "one person can't own any number of teams" {
     ann = sign_up("ann")
     for _ in 0..100 { _ = new_team(ann) }
     expect ann.post("/teams", `{"name":"one more"}`).text_at("error") == "over_quota"
+  })
+}
+
+test "teams that are made at once can't share the last place in a person's quota" {
+  with_server(() => {
+    ann = sign_up("ann")
+    for _ in 0..99 { _ = new_team(ann) }
+
+    // Calls only overlap if each has its own session, and finds a connection to Postgres open.
+    sessions = [copy ann, log_in("ann"), log_in("ann")]
+    _ = tasks.map_index(3, i => sessions[i].get("/teams"))
+    statuses = tasks.map_index(3, i => sessions[i].post("/teams", `{"name":"one more"}`).status())
+    expect statuses.sorted() == [201, 409, 409]
   })
 }
