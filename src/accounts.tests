@@ -1,4 +1,5 @@
 import json
+import tasks
 import server/scenarios { TestClient, anonymous, as_user }
 import ./main { with_server }
 
@@ -12,9 +13,16 @@ pub fn sign_up(name: Str) -> TestClient {
   as_user(name).with_login(anonymous().post("/accounts", login_of(name)))
 }
 
-// Starts another session.
-pub fn log_in(name: Str) -> TestClient {
+fn log_in(name: Str) -> TestClient {
   as_user(name).with_login(anonymous().post("/login", login_of(name)))
+}
+
+// Returns a new session for each name. One session's writes take turns, and a call that has to open
+// a connection to Postgres starts too late to overlap, so this opens those too.
+pub fn racers(names: [Str]) -> List<TestClient> {
+  sessions = names.map(name => log_in(name))
+  _ = tasks.map_index(names.size, i => sessions[i].get("/teams"))
+  sessions
 }
 
 test "a name can only be taken once" {

@@ -1,6 +1,6 @@
 import tasks
 import server/scenarios { Reply, TestClient }
-import ./accounts { sign_up }
+import ./accounts { racers, sign_up }
 import ./main { with_server }
 import ./merges { merges_of }
 import ./teams { new_member, new_team }
@@ -77,6 +77,19 @@ test "only so many proposals may be open" {
   })
 }
 
+test "proposals that are made at once get their own numbers, and can't share the last place" {
+  with_server(() => {
+    ann = sign_up("ann")
+    vocabulary = new_vocabulary(ann, new_team(ann))
+    for _ in 0..98 { _ = new_proposal(ann, vocabulary, "t+h") }
+    sessions = racers(["ann"; 4])
+    replies = tasks.map_index(4, i => try_proposing(sessions[i], vocabulary, "t+h"))
+    outcomes =
+      replies.map(reply => reply.text_at(if reply.status() == 201 { "number" } else { "error" }))
+    expect outcomes.sorted() == ["100", "99", "over_quota", "over_quota"]
+  })
+}
+
 test "approving a proposal publishes the next version, once" {
   with_server(() => {
     ann = sign_up("ann")
@@ -106,13 +119,34 @@ test "a proposal that no longer fits isn't published, and stays open" {
   })
 }
 
+test "a proposal that's approved and rejected at once gets just one of those" {
+  with_server(() => {
+    ann = sign_up("ann")
+    vocabulary = new_vocabulary(ann, new_team(ann))
+    proposal = new_proposal(ann, vocabulary, "t+h")
+    (sessions, actions) = (racers(["ann"; 2]), ["approve", "reject"])
+    statuses = simulate(
+      only: [],
+      () => tasks.map_index(2, i => sessions[i].post("{proposal}/{actions[i]}", "\{}").status()),
+    )
+
+    is_approved = statuses[0] == 201
+    expect statuses == if is_approved { [201, 409] } else { [409, 204] }
+    expect ann.get(proposal).text_at("status") == if is_approved { "approved" } else { "rejected" }
+    expect ann.get(vocabulary).int_at("latest_version") == if is_approved { 1 } else { 0 }
+  })
+}
+
 test "of proposals that are approved at once, those that make the same token can't both win" {
   with_server(() => {
     ann = sign_up("ann")
     vocabulary = new_vocabulary(ann, new_team(ann))
     proposed = ["t+h th+e", "h+e t+he", "i+n"].map(text => new_proposal(ann, vocabulary, text))
-    statuses =
-      simulate(only: [], () => tasks.map_index(4, i => approval(ann, proposed[min(i, 2)]).status()))
+    sessions = racers(["ann"; 4])
+    statuses = simulate(
+      only: [],
+      () => tasks.map_index(4, i => approval(sessions[i], proposed[min(i, 2)]).status()),
+    )
     expect statuses[..2].sorted() == [201, 409] and statuses[2..].sorted() == [201, 409]
     expect ann.get(vocabulary).int_at("latest_version") == 2
   })

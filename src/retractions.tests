@@ -1,6 +1,6 @@
 import tasks
 import server/scenarios { Reply, TestClient }
-import ./accounts { sign_up }
+import ./accounts { racers, sign_up }
 import ./main { with_server }
 import ./merges { token_of }
 import ./proposals { approval, new_proposal, publish }
@@ -78,11 +78,12 @@ test "if_latest keeps a retraction from taking merges that its sender hasn't see
 test "a merge isn't both retracted and built on, when two people try at once" {
   with_table("t+h", (ann, vocabulary) => {
     proposal = new_proposal(ann, vocabulary, "th+e")
+    sessions = racers(["ann"; 2])
     statuses = simulate(only: [], () => tasks.map_index(2, i => {
       if i == 0 {
-        approval(ann, proposal).status()
+        approval(sessions[i], proposal).status()
       } else {
-        retraction(ann, vocabulary, "th").status()
+        retraction(sessions[i], vocabulary, "th").status()
       }
     }))
 

@@ -1,6 +1,6 @@
 import tasks
 import server/scenarios { TestClient }
-import ./accounts { log_in, sign_up }
+import ./accounts { racers, sign_up }
 import ./main { with_server }
 
 with scenarios
@@ -52,7 +52,8 @@ test "a team keeps an owner, even if both leave at once" {
     ann = sign_up("ann")
     team = new_team(ann)
     expect give_role(ann, team, "ann", "reader") == 409
-    owners = [copy ann, new_member(ann, team, "bo", "owner")]
+    _ = new_member(ann, team, "bo", "owner")
+    owners = racers(["ann", "bo"])
     statuses = tasks.map_index(2, i => owners[i].delete("{team}/members/{owners[i].name}").status())
     expect statuses.sorted() == [204, 409]
   })
@@ -70,10 +71,7 @@ test "teams that are made at once can't share the last place in a person's quota
   with_server(() => {
     ann = sign_up("ann")
     for _ in 0..99 { _ = new_team(ann) }
-
-    // Calls only overlap if each has its own session, and finds a connection to Postgres open.
-    sessions = [copy ann, log_in("ann"), log_in("ann")]
-    _ = tasks.map_index(3, i => sessions[i].get("/teams"))
+    sessions = racers(["ann"; 3])
     statuses = tasks.map_index(3, i => sessions[i].post("/teams", `{"name":"one more"}`).status())
     expect statuses.sorted() == [201, 409, 409]
   })

@@ -1,5 +1,6 @@
+import tasks
 import server/scenarios { TestClient }
-import ./accounts { sign_up }
+import ./accounts { racers, sign_up }
 import ./main { with_server }
 import ./teams { new_member, new_team }
 
@@ -37,5 +38,19 @@ test "a vocabulary's name is unique in its team, and it starts with no version" 
     bo = new_member(ann, team, "bo", "reader")
     expect try_adding(bo, team, "french") == 403
     expect bo.get("{team}/vocabularies").int_at("items.size") == 1
+  })
+}
+
+test "a team has up to 1,000 vocabularies, even if the last few are added at once" {
+  set_time_limit(120s)
+  with_server(() => {
+    ann = sign_up("ann")
+    (team, other_team) = (new_team(ann), new_team(ann))
+    for number in 0..999 { _ = new_vocabulary(ann, team, "v{number}") }
+    sessions = racers(["ann"; 3])
+    statuses = tasks.map_index(3, i => try_adding(sessions[i], team, "last{i}"))
+    expect statuses.sorted() == [201, 409, 409]
+    expect ann.post("{team}/vocabularies", `{"name":"more"}`).text_at("error") == "over_quota"
+    expect try_adding(ann, other_team, "more") == 201
   })
 }
