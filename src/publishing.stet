@@ -6,7 +6,7 @@ import server/db { Tx }
 import server/db_group
 import ./access { InTeam, Researcher }
 import ./ledger { Entry, Ledger, table_of }
-import ./merges { Merge, is_sound }
+import ./merges { Merge, bytes_made_by, is_sound }
 import ./vocabularies
 
 // ## The rows of a ledger
@@ -107,7 +107,17 @@ pub fn load(edit tx: Tx, researcher: Researcher, name: Str) -> Ledger {
 const max_entries = 300_000
 const max_token_bytes = 8 << 20
 
+spec fn bytes_in(entries: [Entry]) -> Int { entries.sum(entry => bytes_made_by(entry.merge).size) }
+
+spec fn is_within_quotas(ledger: Ledger) -> Bool {
+  ledger.entries.size <= 300_000 and bytes_in(ledger.entries) <= 8 << 20
+}
+
 pub fn require_room(ledger: Ledger, added: [Merge]) {
+  claim succeeds
+    == (ledger.entries.size + added.size <= 300_000
+      and bytes_in(ledger.entries) + added.sum(merge => bytes_made_by(merge).size) <= 8 << 20)
+
   token_bytes = ledger.entries.sum(entry => entry.merge.token().bytes.size)
     + added.sum(merge => merge.token().bytes.size)
   if ledger.entries.size + added.size > max_entries or token_bytes > max_token_bytes {
@@ -157,6 +167,7 @@ fn keep_rules<E>(edit ledger: Ledger, change: pure fn(edit Ledger) fails E | err
 
   claim keeps_versions(old ledger, ledger)
   claim if succeeds { keeps_history(old ledger, ledger) }
+  claim if succeeds and is_within_quotas(old ledger) { is_within_quotas(ledger) }
 
   change(edit ledger)
 }

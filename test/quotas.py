@@ -1,0 +1,69 @@
+#!/usr/bin/env python3
+"""Reaches a vocabulary's quotas of merges and of bytes, through the built server's routes."""
+from real_size import call, server, tree
+
+MAX_MERGES = 300_000
+MAX_BYTES = 8 << 20
+
+
+def size_of(merges):
+    return sum(len(left + right) for left, right in merges)
+
+
+def long_tokens(byte, total):
+    """Returns merges whose tokens begin with `byte` and come to exactly `total` bytes."""
+    merges = [(byte * size, byte) for size in range(1, 1_000)]
+    others = [bytes([other]) for other in range(128, 256)]
+    spare = total - size_of(merges)
+    for stem_size in range(999, 0, -1):
+        for other in others:
+            # No token has just one byte, so never leave one over.
+            if spare == stem_size + 1 or spare > stem_size + 2:
+                merges.append((byte * stem_size, other))
+                spare -= stem_size + 1
+    assert size_of(merges) == total
+    return merges
+
+
+def propose(vocabulary, merges, status=201):
+    body = {"merges": [{"left": left.hex(), "right": right.hex()} for left, right in merges]}
+    return call(me, vocabulary + "/proposals", body, status)
+
+
+def approve(vocabulary, proposal, status=201):
+    return call(me, f"{vocabulary}/proposals/{proposal['number']}/approve", {}, status)
+
+
+def fill(name, first, rest, one_too_many):
+    """`first` and `rest` fill a quota exactly. Publishes `first`, and returns a proposal of `rest`."""
+    call(me, team + "/vocabularies", {"name": name}, 201)
+    vocabulary = f"{team}/vocabularies/{name}"
+
+    # Each of these fits the empty vocabulary, but they're too much together.
+    early, late = propose(vocabulary, first), propose(vocabulary, one_too_many)
+    approve(vocabulary, early)
+    assert approve(vocabulary, late, 409)["error"] == "over_quota"
+    assert call(me, f"{vocabulary}/proposals/{late['number']}")["status"] == "open"
+    assert call(me, vocabulary)["latest_version"] == 1
+
+    assert propose(vocabulary, one_too_many, 409)["error"] == "over_quota"
+    return vocabulary, propose(vocabulary, rest)
+
+
+with server():
+    me = call(None, "/accounts", {"name": "ann", "password": "a long password"})["token"]
+    team = "/teams/" + call(me, "/teams", {"name": "lab"}, 201)["id"]
+
+    # Saving merges is slow, so few are published here. slow/largest.py approves the full number.
+    first = [(b"b", b"b"), (b"c", b"c")]
+    fill("merges", first, tree(MAX_MERGES - 2, stem_size=2), tree(MAX_MERGES - 1, stem_size=2))
+
+    half = MAX_BYTES // 2
+    vocabulary, rest = fill(
+        "bytes", long_tokens(b"a", half), long_tokens(b"b", half), long_tokens(b"b", half + 1)
+    )
+    assert approve(vocabulary, rest)["number"] == 2
+
+    # A full vocabulary can still lose merges, but that makes no room.
+    call(me, vocabulary + "/retractions", {"token": b"aa".hex(), "with_dependents": True}, 201)
+    assert propose(vocabulary, [(b"c", b"c")], 409)["error"] == "over_quota"
