@@ -33,6 +33,7 @@ test "the database refuses any other writer's change to a published version" {
     _ = retraction(ann, vocabulary, "in")
 
     expect breaks("version_is_final", "update version set note = 'rewritten'")
+    expect breaks("a link to another record", "delete from version where number = 2")
     expect breaks("merge_is_kept", "delete from merge where position = 0")
     expect breaks(
       "merge_is_only_retracted",
@@ -54,5 +55,24 @@ test "the database refuses any other writer's change to a published version" {
 
     expect downloaded(ann, vocabulary, 1) == "t+h i+n"
     expect downloaded(ann, vocabulary, 2) == "t+h"
+  })
+}
+
+test "a version can't be swapped for another of its number" {
+  with_server(() => {
+    ann = sign_up("ann")
+    vocabulary = new_vocabulary(ann, new_team(ann))
+    _ = publish(ann, vocabulary, "t+h")
+
+    // No foreign key objects to this, since version 1 is there again at the commit.
+    expect breaks(
+      "version_is_kept",
+      """
+        with gone as (delete from version returning *)
+        insert into version (team, vocabulary, number, merge_count, added, retracted, author, note, proposal, approved_by)
+        select team, vocabulary, number, merge_count, added, retracted, author, 'rewritten', proposal, approved_by from gone
+        """,
+    )
+    expect ann.get("{vocabulary}/versions/1").text_at("note") == "ann's idea"
   })
 }
