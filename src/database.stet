@@ -126,5 +126,41 @@ pub Migrations is db.Schema {
             and merge.retracted_in = version.number)
         """,
     ),
+
+    // A version that was saved out of turn would change when an earlier one was published. Older
+    // builds keep these three rules too.
+    db_rules.always(
+      "versions_are_numbered_in_turn",
+      "vocabulary",
+      """
+        latest_version = (
+          select count(*) from version
+          where version.team = vocabulary.team and version.vocabulary = vocabulary.name)
+        and not exists (
+          select 1 from version
+          where version.team = vocabulary.team and version.vocabulary = vocabulary.name
+            and version.number > vocabulary.latest_version)
+        """,
+    ).ignorable(),
+    db_rules.on_insert(
+      "version_size_adds_up",
+      "version",
+      """
+        new.merge_count = new.added - new.retracted + coalesce((
+          select earlier.merge_count from version earlier
+          where earlier.team = new.team and earlier.vocabulary = new.vocabulary
+            and earlier.number = new.number - 1), 0)
+        """,
+    ).ignorable(),
+    db_rules.always(
+      "approval_is_a_version",
+      "proposal",
+      """
+        (status = 'approved') = exists (
+          select 1 from version
+          where version.team = proposal.team and version.vocabulary = proposal.vocabulary
+            and version.proposal = proposal.number)
+        """,
+    ).ignorable(),
   ]
 }

@@ -3,7 +3,7 @@ import server/scenarios
 import server/test_db
 import ./accounts { sign_up }
 import ./main { with_server }
-import ./proposals { publish }
+import ./proposals { new_proposal, publish }
 import ./retractions { retraction }
 import ./teams { new_team }
 import ./versions { downloaded }
@@ -74,5 +74,51 @@ test "a version can't be swapped for another of its number" {
         """,
     )
     expect ann.get("{vocabulary}/versions/1").text_at("note") == "ann's idea"
+  })
+}
+
+// Copies version 1's table to another number, and sets the vocabulary's latest version.
+fn new_version(number: Int, merge_count: Int, latest: Int) -> sql.Statement {
+  """
+    with head as (update vocabulary set latest_version = {latest})
+    insert into version (team, vocabulary, number, merge_count, added, retracted, author, note)
+    select team, vocabulary, {number}, {merge_count}, 0, 0, author, '' from version
+    """
+}
+
+test "the database only takes the next version, with its true size" {
+  with_server(() => {
+    ann = sign_up("ann")
+    vocabulary = new_vocabulary(ann, new_team(ann))
+    _ = publish(ann, vocabulary, "t+h")
+
+    in_turn = "versions_are_numbered_in_turn"
+    expect breaks(in_turn, "update vocabulary set latest_version = 0")
+    expect breaks(in_turn, "update vocabulary set latest_version = 2")
+    expect breaks(in_turn, new_version(2, merge_count: 1, latest: 1))
+    for latest in 1..=3 {
+      expect breaks(in_turn, new_version(3, merge_count: 0, latest))
+    }
+
+    expect breaks("version_size_adds_up", new_version(2, merge_count: 5, latest: 2))
+
+    send_directly(new_version(2, merge_count: 1, latest: 2))
+    expect downloaded(ann, vocabulary, 2) == "t+h"
+  })
+}
+
+test "the database has a version for each approved proposal, and for no other" {
+  with_server(() => {
+    ann = sign_up("ann")
+    vocabulary = new_vocabulary(ann, new_team(ann))
+    _ = publish(ann, vocabulary, "t+h")
+    _ = new_proposal(ann, vocabulary, "i+n")
+
+    rule = "approval_is_a_version"
+    expect breaks(rule, "update proposal set status = 'rejected' where number = 1")
+    expect breaks(
+      rule,
+      "update proposal set status = 'approved', reviewed_by = proposed_by where number = 2",
+    )
   })
 }
