@@ -67,9 +67,9 @@ test "a retracted token can be made again in another way" {
 // ## A plain model
 // It's written from the spec alone, and keeps a whole copy of each version.
 
-type Rule = (Text, Text)
+pub type Rule = (Text, Text)
 
-fn breaks_no_rule(rules: [Rule]) -> Bool {
+pub fn breaks_no_rule(rules: [Rule]) -> Bool {
   var known: List<Text> = ["a", "b"]
   for (left, right) in rules {
     if not known.has(left) or not known.has(right) or known.has(left + right) { return false }
@@ -80,7 +80,7 @@ fn breaks_no_rule(rules: [Rule]) -> Bool {
 }
 
 // Takes out a token's merge, and then each merge that's left without one of its inputs.
-fn model_without(rules: [Rule], token: Str) -> List<Rule> {
+pub fn model_without(rules: [Rule], token: Str) -> List<Rule> {
   var kept = List<Rule>()
   for rule in rules {
     if rule.0 + rule.1 != token and breaks_no_rule(kept + [rule]) { kept.push(rule) }

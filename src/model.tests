@@ -1,0 +1,311 @@
+// Draws proposals, reviews and retractions, and sends them to the server and to a plain model. The
+// model is written from the spec and README.md, and keeps a whole copy of each version.
+import codec
+import json { Json }
+import random { Rng }
+import sim
+import server/scenarios { Reply, TestClient, kill, start }
+import ./accounts { sign_up }
+import ./ledger { Rule, breaks_no_rule, model_without }
+import ./main { with_server }
+import ./script_keys { new_key, script_with }
+import ./teams { give_role, new_team }
+import ./vocabularies { new_vocabulary }
+
+with scenarios
+
+// ## What the server should show
+
+data Proposal is Json {
+  number: Int,
+  status: Text = "open",
+  proposed_by: Text,
+  reviewed_by: Text? = none,
+}
+
+data Version is Json {
+  number: Int,
+  merge_count: Int,
+  added: Int,
+  retracted: Int,
+  author: Text,
+  proposal: Int?,
+  approved_by: Text?,
+}
+
+data HistoryItem is Json {
+  position: Int,
+  left: Text,
+  right: Text,
+  token: Text,
+  added_in: Int,
+  added_by: Text,
+  approved_by: Text?,
+  retracted_in: Int? = none,
+  retracted_by: Text? = none,
+}
+
+data Dependent is Json { rank: Int, left: Text, right: Text, token: Text }
+data Merge is Json { left: Text, right: Text }
+
+fn hex(letters: Str) -> Text { codec.hex(letters) }
+fn made_by(rule: Rule) -> Text { rule.0 + rule.1 }
+
+fn file_of(rules: [Rule]) -> Text {
+  var file = "rank,left,right,token\r\n"
+  for rank, rule in rules {
+    file.add("{rank},{hex(rule.0)},{hex(rule.1)},{hex(made_by(rule))}\r\n")
+  }
+
+  file
+}
+
+// ## One vocabulary
+
+type Model {
+  path: Text,
+  script: TestClient,
+  proposals: List<(Proposal, List<Rule>)> = [],
+  versions: List<(Version, List<Rule>)> = [],
+  history: List<HistoryItem> = [],
+}
+
+fn Model.latest(self) -> List<Rule> { @versions.last()?.1 else [] }
+
+fn Model.publish(
+  edit self,
+  rules: [Rule],
+  author: Str,
+  proposal: Int?,
+  approved_by: Text?,
+) -> Version {
+  (before, number) = (@latest(), @versions.size + 1)
+  added = rules.filter(rule => not before.has(rule))
+  retracted = before.filter(rule => not rules.has(rule)).map(rule => hex(made_by(rule)))
+  for edit item in @history {
+    if item.retracted_in is none and retracted.has(item.token) {
+      item.retracted_in = number
+      item.retracted_by = author
+    }
+  }
+
+  for rule in added {
+    @history.push(HistoryItem {
+      position: @history.size,
+      left: hex(rule.0),
+      right: hex(rule.1),
+      token: hex(made_by(rule)),
+      added_in: number,
+      added_by: author,
+      approved_by,
+    })
+  }
+
+  version = Version {
+    number,
+    merge_count: rules.size,
+    added: added.size,
+    retracted: retracted.size,
+    author,
+    proposal,
+    approved_by,
+  }
+
+  @versions.push((version, rules))
+  version
+}
+
+// Returns the code of the refusal that these merges should get, if they don't fit.
+fn Model.misfit(self, added: [Rule]) -> Str? {
+  var rules = @latest()
+  for rule in added {
+    if not breaks_no_rule(rules + [rule]) {
+      has_inputs = [rule.0, rule.1].all(input => input.size == 1 or rules.map(made_by).has(input))
+      return if has_inputs { "duplicate_token" } else { "unknown_input" }
+    }
+
+    rules.push(rule)
+  }
+
+  none
+}
+
+// ## Requests
+
+// Someone's next request. Each has its own idempotency key.
+data Sender { client: TestClient, sends_twice: Bool }
+
+fn Sender.post(self, path: Str, body: Str) -> Reply {
+  reply = @client.post(path, body)
+  if @sends_twice {
+    repeat = @client.post(path, body)
+    expect repeat.status() == reply.status() and repeat.body == reply.body
+  }
+
+  reply
+}
+
+fn expect_refusal(reply: Reply, code: Str) {
+  expect reply.status() == 409 and reply.text_at("error") == code
+}
+
+fn expect_published(reply: Reply, version: Version) {
+  expect reply.status() == 201 and reply.int_at("number") == version.number
+  expect reply.int_at("merge_count") == version.merge_count
+  expect reply.int_at("added") == version.added and reply.int_at("retracted") == version.retracted
+}
+
+fn Model.propose(edit self, sender: Sender, added: [Rule]) {
+  merges = added.map(rule => Merge { left: hex(rule.0), right: hex(rule.1) })
+  reply = sender.post("{@path}/proposals", json.object().put("merges", merges).finish())
+  if @misfit(added) is some(code) { return expect_refusal(reply, code) }
+
+  proposal = Proposal { number: @proposals.size + 1, proposed_by: sender.client.name }
+  expect reply.status() == 201 and reply.int_at("number") == proposal.number
+  @proposals.push((proposal, added))
+}
+
+fn Model.review(edit self, sender: Sender, number: Int, approves: Bool) {
+  reply =
+    sender.post("{@path}/proposals/{number}/{if approves { "approve" } else { "reject" }}", "\{}")
+  (proposal, added) = copy @proposals.get(number - 1) else {
+    expect reply.status() == 404
+    return
+  }
+
+  if proposal.status != "open" { return expect_refusal(reply, "already_reviewed") }
+
+  reviewer = sender.client.name
+  if approves {
+    if @misfit(added) is some(code) { return expect_refusal(reply, code) }
+    expect_published(reply, @publish(@latest() + added, proposal.proposed_by, number, reviewer))
+  } else {
+    expect reply.status() == 204
+  }
+
+  status = if approves { "approved" } else { "rejected" }
+  @proposals[number - 1].0 = Proposal { ..proposal, status, reviewed_by: reviewer }
+}
+
+data Retraction is Json { token: Text, with_dependents: Bool, if_latest: Int? }
+
+fn Model.retract(edit self, sender: Sender, token: Str, with_dependents: Bool, if_latest: Int?) {
+  body = json.encode(Retraction { token: hex(token), with_dependents, if_latest })
+  reply = sender.post("{@path}/retractions", body)
+  if if_latest is some(seen) and seen != @versions.size {
+    return expect_refusal(reply, "not_latest")
+  }
+
+  before = @latest()
+  after = model_without(before, token)
+  if after == before { return expect_refusal(reply, "no_such_merge") }
+
+  var dependents = List<Dependent>()
+  for rank, rule in before {
+    if made_by(rule) != token and not after.has(rule) {
+      dependents.push(Dependent {
+        rank,
+        left: hex(rule.0),
+        right: hex(rule.1),
+        token: hex(made_by(rule)),
+      })
+    }
+  }
+
+  if with_dependents or dependents.is_empty() {
+    expect_published(reply, @publish(after, sender.client.name, none, none))
+  } else {
+    expect_refusal(reply, "has_dependents")
+    expect reply.int_at("version") == @versions.size
+    expect json.decode<List<Dependent>>(reply.json_at("dependents")) == dependents
+  }
+}
+
+// ## Comparing
+
+fn items<T: Json + Owned>(client: TestClient, path: Str) -> List<T> {
+  json.decode<List<T>>(client.get(path).json_at("items"))
+}
+
+fn Model.compare(self, reader: TestClient) {
+  for (version, rules) in @versions {
+    expect @script.get("{@path}/versions/{version.number}/merges.csv").body == file_of(rules)
+  }
+
+  expect @script.get("{@path}/versions/{@versions.size + 1}/merges.csv").status() == 404
+  expect items<Version>(@script, "{@path}/versions") == @versions.map(each => each.0)
+  expect items<HistoryItem>(reader, "{@path}/history") == @history
+  expect items<Proposal>(reader, "{@path}/proposals") == @proposals.map(each => each.0)
+  expect reader.get(@path).int_at("latest_version") == @versions.size
+}
+
+// ## Drawing steps
+
+fn pick<T: Copy>(edit rng: Rng, choices: [T]) -> T { choices[rng.below(choices.size)] }
+
+// Tokens are short and have only two letters, so that they often clash or build on each other.
+fn draw_token(edit rng: Rng, rules: [Rule]) -> Text {
+  if rng.chance(0.05) { return pick(edit rng, ["aa", "ab", "ba", "bb"]) }  // It may not exist.
+  letters: List<Text> = ["a", "b"]
+  pick(edit rng, letters + rules.map(made_by).filter(token => token.size <= 6))
+}
+
+fn Model.take_a_step(edit self, edit rng: Rng, sender: Sender) {
+  match rng.below(10) {
+    0..=3 => {
+      var added = List<Rule>()
+      for _ in 0..rng.between(1, 3) {
+        known = @latest() + added
+        added.push((draw_token(edit rng, known), draw_token(edit rng, known)))
+      }
+
+      @propose(sender, added)
+    }
+    4..=7 => {
+      open = @proposals.filter(each => each.0.status == "open").map(each => each.0.number)
+      any_number = rng.between(1, @proposals.size + 1)
+      number = if rng.chance(0.85) { rng.choice(open) else any_number } else { any_number }
+      @review(sender, number, approves: rng.chance(0.85))
+    }
+    else => {
+      token = draw_token(edit rng, @latest())
+      if_latest = pick(edit rng, [none, none, none, some(@versions.size), some(rng.below(3))])
+      @retract(sender, token, with_dependents: rng.chance(0.5), if_latest)
+    }
+  }
+}
+
+test "every download, the history and each reply agree with a plain model" (seed: sim.Seed) {
+  set_time_limit(5m)
+  with_server(() => {
+    people = [sign_up("ann"), sign_up("bo"), sign_up("cy")]
+
+    // The first vocabulary shares its team with one, and its name with the other.
+    ann = people[0]
+    teams = [new_team(ann), new_team(ann)]
+    for team in teams {
+      for name in ["bo", "cy"] { expect give_role(ann, team, name, "researcher") == 204 }
+    }
+
+    scripts = teams.map(team => script_with(new_key(ann, team)))
+    var models = [(0, "english"), (0, "french"), (1, "english")].map(((team, name)) => {
+      Model { path: new_vocabulary(ann, teams[team], name), script: scripts[team] }
+    })
+
+    var rng = random.new(seed)
+    for step in 0..100 {
+      edit model = models[pick(edit rng, [0, 0, 0, 0, 1, 2])]
+      client = pick(edit rng, people).with_header("idempotency-key", "step-{step}")
+      versions_before = model.versions.size
+      model.take_a_step(edit rng, Sender { client, sends_twice: rng.chance(0.2) })
+      if rng.chance(0.02) {
+        kill()
+        start([])
+      }
+
+      if model.versions.size > versions_before { model.compare(ann) }
+    }
+
+    for model in models { model.compare(ann) }
+  })
+}
