@@ -1,15 +1,23 @@
 import server/access_test { Customer }
 import server/request_search
-import server/scenarios
+import server/scenarios { Reply, TestClient, anonymous }
 import ./accounts { sign_up }
 import ./main { with_server }
-import ./proposals { new_proposal, publish }
+import ./proposals { approval, new_proposal, publish, try_proposing }
 import ./retractions { retraction }
 import ./script_keys { new_key, script_with }
 import ./teams { new_member }
+import ./versions { downloaded }
 import ./vocabularies { new_vocabulary }
 
 with scenarios
+
+// Returns the merges that build a word, a letter at a time.
+fn spelling(word: Str) -> Text {
+  var merges = List<Text>()
+  for size in 1..word.size { merges.push("{word[..size]}+{word[size..size + 1]}") }
+  merges.join(" ")
+}
 
 fn set_up_team(name: Str) -> Customer {
   owner = sign_up(name)
@@ -19,8 +27,12 @@ fn set_up_team(name: Str) -> Customer {
   leaver = new_member(owner, team, "{name}_leaver", "owner")
   script = script_with(new_key(owner, team))
 
-  vocabulary = new_vocabulary(researcher, team, "{name.lower_ascii()}-words")
-  _ = publish(researcher, vocabulary, "t+h th+e i+n")
+  // A download is in hex, so a name wouldn't show in it. But the test takes a long token for an id,
+  // once it has seen that in the history. Both teams use one name, to catch a mix-up by name.
+  _ = new_vocabulary(researcher, team, "{name.lower_ascii()}-words")
+  vocabulary = new_vocabulary(researcher, team)
+  _ = publish(researcher, vocabulary, "t+h th+e i+n {spelling(name.pad_end(16, '_'))}")
+  _ = researcher.get("{vocabulary}/history")
   _ = retraction(researcher, vocabulary, "in")
   _ = researcher.post("{new_proposal(researcher, vocabulary, "o+n")}/reject", "\{}")
   _ = new_proposal(researcher, vocabulary, "e+r")
@@ -45,6 +57,76 @@ test "each route keeps teams apart, and each role to what it may do" {
     :shared_input("PUT /teams/:team/members/:name", "name"),  // An owner may add any account.
   ])
 }
+
+// ## Secrets
+// The test above would miss a refusal that tells what exists. These compare whole replies from
+// before and after a secret is made. server/two_worlds does so for every route, but takes over five
+// minutes on this server.
+
+// Returns each client's replies to every read and write of a vocabulary.
+fn replies_to(clients: [TestClient], vocabulary: Str) -> List<Text> {
+  clients.flat_map(client => {
+    var replies: List<Reply> = [
+      try_proposing(client, vocabulary, "t+h"),
+      retraction(client, vocabulary, "th"),
+    ]
+    for path in ["", "/history", "/proposals", "/versions"] {
+      replies.push(client.get(vocabulary + path))
+    }
+
+    for number in 1..=2 {
+      (version, proposal) = ("{vocabulary}/versions/{number}", "{vocabulary}/proposals/{number}")
+      for path in [version, "{version}/merges.csv", proposal] { replies.push(client.get(path)) }
+      for action in ["approve", "reject"] {
+        replies.push(client.post("{proposal}/{action}", "\{}"))
+      }
+    }
+
+    replies.map(reply => "{client.name}: {reply.status()} {reply.body}")
+  })
+}
+
+test "no reply to anyone outside a team depends on its vocabularies" {
+  with_server(() => {
+    (ann, bo) = (sign_up("ann"), sign_up("bo"))
+    (team, other_team) = (teams.new_team(ann), teams.new_team(bo))
+    namesake = new_vocabulary(bo, other_team)
+    _ = publish(bo, namesake, "i+n")
+
+    (leaver, revoked) = (new_member(ann, team, "cy", "owner"), new_key(ann, team))
+    expect ann.delete("{team}/members/cy").status() == 204
+    expect ann.delete("{team}/keys/{revoked.text_at("id")}").status() == 204
+
+    other_script = script_with(new_key(bo, other_team))
+    outsiders = [copy bo, copy other_script, leaver, script_with(revoked), anonymous()]
+    vocabulary = "{team}/vocabularies/english"
+    before = replies_to(outsiders, vocabulary) + replies_to([other_script], namesake)
+
+    _ = publish(ann, new_vocabulary(ann, team), "t+h")
+    _ = new_proposal(ann, vocabulary, "th+e")
+    expect replies_to(outsiders, vocabulary) + replies_to([other_script], namesake) == before
+    expect downloaded(ann, vocabulary, 1) == "t+h"
+      and downloaded(other_script, namesake, 1) == "i+n"
+  })
+}
+
+test "no reply to a team's key depends on a proposal that isn't published" {
+  with_server(() => {
+    ann = sign_up("ann")
+    team = teams.new_team(ann)
+    vocabulary = new_vocabulary(ann, team)
+    _ = publish(ann, vocabulary, "t+h")
+    script = script_with(new_key(ann, team))
+    before = replies_to([script], vocabulary)
+
+    proposal = new_proposal(ann, vocabulary, "th+e")
+    expect replies_to([script], vocabulary) == before
+    _ = approval(ann, proposal)
+    expect replies_to([script], vocabulary) != before
+  })
+}
+
+// ## Searching
 
 // Each search takes about half a minute against Postgres, so this tries 16 of the 128 seeds.
 type FewSeeds = request_search.Seed where it < 16
