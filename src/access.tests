@@ -128,10 +128,8 @@ test "no reply to a team's key depends on a proposal that isn't published" {
 
 // ## Searching
 
-// Each search takes about half a minute against Postgres, so this tries 16 of the 128 seeds.
-type FewSeeds = request_search.Seed where it < 16
-
-test "no run of requests breaks a rule or gets a 500" (seed: FewSeeds) {
+// A plain `stet test` tries four seeds, and `--thorough` all 128.
+test "no run of requests breaks a rule or gets a 500" (seed: request_search.Seed) {
   set_time_limit(10m)
   request_search.run(with_server, seed, set_up_team, requests: 100)
 }
