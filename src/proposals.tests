@@ -4,6 +4,7 @@ import ./accounts { racers, sign_up }
 import ./main { with_server }
 import ./merges { merges_of }
 import ./teams { new_member, new_team }
+import ./versions { downloaded }
 import ./vocabularies { new_vocabulary }
 
 with scenarios
@@ -169,5 +170,21 @@ test "a proposal has to fit the latest version, and the refusal says where it do
     }
 
     expect ann.get("{vocabulary}/proposals").int_at("items.size") == 1
+  })
+}
+
+test "whatever fails, an approval that's sent again under its key makes one whole version" {
+  set_time_limit(5m)
+  with_server(() => {
+    ann = sign_up("ann")
+    vocabulary = new_vocabulary(ann, new_team(ann))
+    proposal = new_proposal(ann, vocabulary, "t+h th+e")
+
+    retrying = ann.with_header("idempotency-key", "k")
+    _ = simulate(() => approval(retrying, proposal))
+    expect scenarios.becomes_true(5m, () => approval(retrying, proposal).end is :status(201))
+    expect ann.get(proposal).text_at("status") == "approved"
+    expect ann.get("{vocabulary}/versions").int_at("items.size") == 1
+    expect downloaded(ann, vocabulary, 1) == "t+h th+e"
   })
 }
