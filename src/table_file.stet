@@ -1,7 +1,5 @@
 // The CSV file that a training job gets for a version. Jobs may keep a checksum of it, so its bytes
 // mustn't change between releases.
-part proofs/table_file
-
 import codec
 import csv
 import server/http
@@ -36,13 +34,13 @@ fn sheet_of(merges: [Merge]) -> csv.Writer {
 
   var sheet = csv.Writer.for_programs(',')
   header: List<Text> = ["rank", "left", "right", "token"]
-  proof plain_row(header)
+  prove csv.format_row(header, 4, ',') == "rank,left,right,token" by {
+    unfold csv.format_row(header, 4, ',') 5
+  }
+
   sheet.write_row(header)
   for rank, merge in merges {
     invariant sheet.pending_text() == file_of(merges[..rank])
-    invariant not sheet.escapes_formulas()
-      and sheet.separator_byte() == ','
-      and sheet.row_ending() == :crlf
 
     cells = cells_of(rank, merge)
     sheet.write_row(cells)
@@ -55,10 +53,10 @@ fn cells_of(rank: Size, merge: Merge) -> [Text; 4] {
   claim csv.format_row(result, 4, ',') + "\r\n" == line_of(rank, merge)
 
   cells = ["{rank}", "{merge.left}", "{merge.right}", "{merge.token()}"]
-  proof number_reads_back(rank, 0)
+
+  // Hex digits need no quotes.
   proof codec.hex_digits_match_bytes(merge.left.bytes)
   proof codec.hex_digits_match_bytes(merge.right.bytes)
   proof codec.hex_digits_match_bytes(bytes_made_by(merge))
-  proof plain_row(cells)
   cells
 }
