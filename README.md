@@ -61,14 +61,31 @@ A token has up to 1,024 bytes, a note 2,000 characters and a proposal 16 MiB of 
 Each publication loads the whole vocabulary, and the team's other writes wait for it. For a full vocabulary, a download took under a second and a small change about 5 s. Approving all of it at once took 40 s, retracting all of it 90 s, and the server used up to 900 MB.
 
 ## What's proved
-These are proved of a vocabulary's ledger in memory, which every publication goes through.
+**Of a vocabulary's ledger in memory,** which every publication goes through:
 - In each version that's published, every merge's inputs are base bytes or tokens of lower rank, and no two merges make the same token. A table is a list whose positions are its ranks, so those have no gaps or repeats.
-- Added merges are refused just when they'd break that. Otherwise they take the next ranks, in order.
+- Added merges that are within the quotas are refused just when they'd break that. Otherwise they take the next ranks, in order.
 - A retraction is refused just when no merge makes the token, or when others depend on it and weren't to go too. The list then has exactly those, with their ranks. Otherwise it takes out that merge and its dependents and no others, and the rest keep their order.
-- Each publication makes exactly one new version, and leaves the table of every earlier one as it was.
+- No publication takes a vocabulary past 300,000 merges or 8 MiB of tokens, and the check for room refuses nothing that's within both.
+
+These stop at the ledger's calls. That a route passes in the merges or the token that you sent, and reports a refusal as it should, is only tested.
+
+**Of the rows that a publication hands over to be saved:**
+- They make exactly one new version, and leave the table of every earlier one as it was.
+- No merge is dropped from the history or rewritten, and each one that's added or retracted names the new version. Whose names that version has is only tested.
+- Those rows load as the same ledger, and a token's hex reads back as the same bytes.
+
+These stop at the SQL. Writing the rows and reading them back is only tested.
+
+**Of a download:** its body is the header, and then a line for each merge that was in force in the version that you asked for, in order, with ranks from zero and tokens in lowercase hex. That's proved to the byte, from the rows that the database returned to the route's response. That the query returns all of that vocabulary's rows and no others is only tested, and so are the headers and that a download isn't refused.
 
 ## What's checked at run time
-A ledger's rules are checked as it's loaded for a change, and again as it's saved. The database refuses to change or delete a published version or its merges, whichever program asks, unless that one drops the rules or truncates the tables.
+- A ledger's rules are checked as it's loaded for a change, and again as it's saved.
+- Each download checks that its rows came in order of position, that the table has as many merges as when it was published, and that it keeps the rules on inputs and duplicates. If not, it gets a 500 and no file. The checks on order and on the rules are proved to pass just when they should, and to come before every file.
+- The database refuses to change or delete a published version or its merges. It also keeps versions numbered from 1 with no gaps, checks each new one's counts against its merges, and has a version for a proposal just when that's approved. That holds whichever program asks, unless that one drops or disables the rules, or truncates the tables.
 
 ## What's only tested
-Saving and loading the rows, the HTTP routes, hex and the CSV file, the names in the history, roles and keys, keeping teams apart, the quotas, and what happens when people act at once or the server fails partway. test/real_size.py takes 50,000 merges through the built server, and slow/largest.py fills vocabularies to their limits.
+The SQL, the other HTTP routes, the names in the history, roles and keys, keeping teams apart, the other quotas, and what happens when people act at once or the server fails partway.
+- src/model.tests draws proposals, reviews, retractions, repeats and restarts, and sends them through the routes and Postgres. It compares each reply with a plain model, and after each publication every download so far and the history.
+- src/access.tests tries every route as another team, as each role and as someone who has left, and searches for requests that break one of the database's rules or get a 500. For a vocabulary's routes, it also tests that no status or body tells an outsider what exists, or tells a key about an open proposal.
+- test/quotas.py reaches the quotas of merges and bytes on the built server, also with two proposals that only fit apart. Scenes race for the last team, vocabulary and open proposal.
+- test/real_size.py takes 50,000 merges through the built server. slow/largest.py, which the gate doesn't run, fills vocabularies to their limits.
