@@ -76,3 +76,16 @@ test "teams that are made at once can't share the last place in a person's quota
     expect statuses.sorted() == [201, 409, 409]
   })
 }
+
+test "a stranger can't use up my quota by leaving teams to me" {
+  with_server(() => {
+    (ann, stranger) = (sign_up("ann"), sign_up("mal"))
+    for _ in 0..100 {
+      team = new_team(stranger)
+      expect give_role(stranger, team, "ann", "owner") == 204
+      expect stranger.delete("{team}/members/mal").status() == 204
+    }
+
+    expect ann.post("/teams", `{"name":"my first"}`).status() == 201
+  })
+}
