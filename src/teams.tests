@@ -89,3 +89,21 @@ test "a stranger can't use up my quota by leaving teams to me" {
     expect ann.post("/teams", `{"name":"my first"}`).status() == 201
   })
 }
+
+test "whatever role others give me, and whatever they do next, I can make just 100 teams" {
+  set_time_limit(120s)
+  with_server(() => {
+    (ann, bo) = (sign_up("ann"), sign_up("bo"))
+    for _ in 0..99 { _ = new_team(ann) }
+
+    team = new_team(bo)
+    for _ in 0..2 {
+      expect give_role(bo, team, "ann", each(Role.all).name) == 204
+    }
+
+    if each(false, true) { _ = bo.delete("{team}/members/bo") }
+
+    expect ann.post("/teams", `{"name":"the last"}`).status() == 201
+    expect ann.post("/teams", `{"name":"one more"}`).text_at("error") == "over_quota"
+  })
+}
