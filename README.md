@@ -56,7 +56,7 @@ T stands for `/teams/:team`, and V for `T/vocabularies/:name`. A member is a `re
 A list has `items`, and a `next` to send as `?after=`. An error has a code in `error`, and a `message`. A merge that doesn't fit gets 409 `unknown_input` or `duplicate_token`, whose `field` says which merge it is. A retraction gets 409 `no_such_merge`, `not_latest`, or `has_dependents` with the `dependents` and their ranks. To retry a proposal, a review or a retraction safely, send an `Idempotency-Key` header.
 
 ## Limits
-A token has up to 1,024 bytes, a note 2,000 characters and a proposal 16 MiB of JSON. A vocabulary holds 300,000 merges and 8 MiB of tokens, counting retracted ones, and 100 open proposals. A team has up to 1,000 vocabularies, and someone who owns 100 teams can't make another.
+A token has up to 1,024 bytes, a note 2,000 characters and a proposal 16 MiB of JSON. A vocabulary holds 300,000 merges and 8 MiB of tokens, counting retracted ones, and 100 open proposals. A team has up to 1,000 vocabularies, and someone who still owns 100 teams that they made can't make another.
 
 Each publication loads the whole vocabulary, and the team's other writes wait for it. For a full vocabulary, a download took under a second and a small change about 5 s. Approving all of it at once took 40 s, retracting all of it 90 s, and the server used up to 900 MB.
 

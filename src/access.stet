@@ -66,7 +66,9 @@ pub Teams is row_ids.Table {
 
 // Makes a team that the caller owns, and returns its table, for the team's own row.
 pub fn new_team(edit tx: Tx, caller: SignedIn<Text>) -> sql.Writable<Teams> {
-  Teams.writable(owned.create_tenant(edit tx, caller.owner(), Role.owner.name))
+  team = owned.create_tenant(edit tx, caller.owner(), Role.owner.name)
+  tx.must_change("update {Seats.writable(team)} set is_founder = true where who = {caller.id}")
+  Teams.writable(team)
 }
 
 pub fn teams_of(caller: SignedIn<Text>) -> sql.Rows<Teams> {
@@ -102,8 +104,9 @@ pub fn removal(member: Reader, person_id: Str) -> sql.Statement {
   "delete from {Seats.writable(member.team)} where who = {person_id}"
 }
 
-pub fn teams_owned_by(caller: SignedIn<Text>) -> sql.Rows<Seats> {
-  Seats.rows_naming(caller.owner()).where("role = {Role.owner}")
+// Anyone can make the caller an owner without asking, so this leaves out teams that others made.
+pub fn teams_made_and_owned_by(caller: SignedIn<Text>) -> sql.Rows<Seats> {
+  Seats.rows_naming(caller.owner()).where("is_founder and role = {Role.owner}")
 }
 
 // ## Scripts' keys

@@ -162,5 +162,11 @@ pub Migrations is db.Schema {
             and version.proposal = proposal.number)
         """,
     ).ignorable(),
+
+    // Nothing says who made the teams from before this step, so they're in nobody's quota.
+    db.step(
+      "add_seat_is_founder",
+      "alter table st_seat add column is_founder boolean not null default false",
+    ).ignorable(),
   ]
 }

@@ -29,7 +29,7 @@ data Team is Json, Row { id: Id<Teams>, name: Text }
 fn add_team(caller: SignedIn<Text>, edit tx: Tx, new: NewTeam) -> Created<Team> {
   // There's no team to lock yet, and the caller's other sessions may be making one too.
   tx.lock(caller.owner())
-  count = row.required(tx.one<Int>("select count(*) from {access.teams_owned_by(caller)}"))
+  count = row.required(tx.one<Int>("select count(*) from {access.teams_made_and_owned_by(caller)}"))
   if count >= max_owned_teams {
     fail error.conflict("you own too many teams", code: "over_quota")
   }
