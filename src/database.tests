@@ -122,3 +122,17 @@ test "the database has a version for each approved proposal, and for no other" {
     )
   })
 }
+
+// Among many teams, Postgres expects a team or a vocabulary to have one row. So if two indexes
+// begin with the same column, it may take the wrong one, and read all of a vocabulary's rows to
+// find one.
+test "no two indexes on a team's rows begin with the same column" {
+  with_server(() => {
+    expect test_db.rows("""
+      select relname from pg_index join pg_stat_user_tables on relid = indrelid
+      where relid in (select attrelid from pg_attribute where attname = 'team')
+      group by relname, indkey[0] having count(*) > 1
+      """)
+      == []
+  })
+}
