@@ -168,5 +168,16 @@ pub Migrations is db.Schema {
       "add_seat_is_founder",
       "alter table st_seat add column is_founder boolean not null default false",
     ).ignorable(),
+
+    // This leaves the primary key as the only index that begins with the team, so Postgres uses
+    // that to find a version by its number.
+    db.step(
+      "index_version_by_proposal_first",
+      """
+        alter table version
+          drop constraint version_team_vocabulary_proposal_key,
+          add constraint one_version_per_proposal unique (proposal, vocabulary, team)
+        """,
+    ).ignorable(),
   ]
 }

@@ -120,6 +120,14 @@ test "the database has a version for each approved proposal, and for no other" {
       rule,
       "update proposal set status = 'approved', reviewed_by = proposed_by where number = 2",
     )
+    expect breaks(
+      "it already exists",
+      """
+        with head as (update vocabulary set latest_version = 2)
+        insert into version (team, vocabulary, number, merge_count, added, retracted, author, note, proposal)
+        select team, vocabulary, 2, 1, 0, 0, author, '', proposal from version
+        """,
+    )
   })
 }
 

@@ -47,14 +47,19 @@ fn list_history(
 ) -> Page<Item> {
   _ = vocabularies.find(edit tx, reader, name)
   published = versions.versions(reader, name)
+
+  // In a plain join, Postgres may read all of the vocabulary's versions for each merge. The `limit`
+  // makes it look each one up by its number.
   var rows: sql.Rows<Item> = """
     select position, left_token, right_token, left_token || right_token as token,
       added_in, addition.author as added_by, addition.approved_by,
       addition.published_at as added_at,
       retracted_in, retraction.author as retracted_by, retraction.published_at as retracted_at
-    from {access.merges(reader)}
-    join {published} addition on addition.number = added_in
-    left join {published} retraction on retraction.number = retracted_in
+    from {access.merges(reader)} entry
+    cross join lateral (
+      select * from {published} version where number = entry.added_in limit 1) addition
+    left join lateral (
+      select * from {published} version where number = entry.retracted_in limit 1) retraction on true
     where vocabulary = {name}
     """
 
