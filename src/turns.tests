@@ -1,0 +1,64 @@
+// What others see while a publication takes a long time.
+import tasks
+import server/db
+import server/scenarios { Reply, TestClient }
+import server/test_db
+import ./accounts { sign_up }
+import ./main { with_server }
+import ./proposals { approval, new_proposal, publish, try_proposing }
+import ./teams { new_team }
+import ./vocabularies { new_vocabulary }
+
+with scenarios
+
+// A statement takes none of a scene's time. So this makes a publication slow in another way, by
+// keeping the rows of all vocabularies that are named "large" locked.
+fn stall_large_vocabularies(time: Duration) {
+  var database = test_db.of_scene()
+  database.idle_transaction_timeout = none
+  with db.Pool = db.new_pool(), db.Db = database {
+    db.transaction_no_retry(tx => {
+      _ = tx.all<Text>("select name from vocabulary where name = 'large' for no key update")
+      _ = tasks.sleep(time)
+    })
+  }
+}
+
+// Approves a proposal of a "large" vocabulary, which takes 90 s, as the largest publication does.
+// Runs `meanwhile` once that has begun.
+fn while_approving(client: TestClient, proposal: Str, meanwhile: concurrent fn()) {
+  _ = tasks.all(
+    () => stall_large_vocabularies(90s),
+    () => after(1s, () => {
+      _ = tasks.all(
+        () => { expect approval(patient(client), proposal).status() == 201 },
+        () => after(1s, meanwhile),
+      )
+    }),
+  )
+}
+
+fn after(time: Duration, step: fn()) {
+  _ = tasks.sleep(time)
+  step()
+}
+
+fn patient(client: TestClient) -> TestClient { client.with_timeout(10m) }
+
+test "writes that wait for one team's publication don't hold up another team's download" {
+  with_server(() => {
+    (ann, bo) = (sign_up("ann"), sign_up("bo"))
+    (large, pinned) =
+      (new_vocabulary(ann, new_team(ann), "large"), new_vocabulary(bo, new_team(bo)))
+    _ = publish(bo, pinned, "i+n")
+
+    while_approving(ann, new_proposal(ann, large, "t+h"), () => {
+      _ = tasks.all(
+        () => tasks.map_index(20, _ => try_proposing(patient(ann), large, "e+r")),
+        () => after(1s, () => {
+          expect bo.get("{pinned}/versions/1/merges.csv").status() == 200
+        }),
+      )
+    })
+  })
+}
