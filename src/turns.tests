@@ -6,7 +6,8 @@ import server/test_db
 import ./accounts { sign_up }
 import ./main { with_server }
 import ./proposals { approval, new_proposal, publish, try_proposing }
-import ./teams { new_team }
+import ./teams { new_member, new_team }
+import ./versions { downloaded }
 import ./vocabularies { new_vocabulary }
 
 with scenarios
@@ -57,6 +58,46 @@ test "writes that wait for one team's publication don't hold up another team's d
         () => tasks.map_index(20, _ => try_proposing(patient(ann), large, "e+r")),
         () => after(1s, () => {
           expect bo.get("{pinned}/versions/1/merges.csv").status() == 200
+        }),
+      )
+    })
+  })
+}
+
+// Who sends the writes that pile up.
+type Crowd = one_member | many_members | one_person_in_many_teams
+
+test "whoever's writes pile up, people outside their teams are answered at once" {
+  set_time_limit(120s)
+  with_server(() => {
+    (ann, bo) = (sign_up("ann"), sign_up("bo"))
+    (team, other_team) = (new_team(ann), new_team(bo))
+    large = new_vocabulary(ann, team, "large")
+
+    // That's more writes than the server has connections.
+    crowd = each(Crowd.all)
+    approvals = List.filled_by(20, i => {
+      (client, vocabulary) = match crowd {
+        :one_member => (copy ann, copy large)
+        :many_members => (new_member(ann, team, "member{i}", "researcher"), copy large)
+        :one_person_in_many_teams => (copy ann, new_vocabulary(ann, new_team(ann), "large"))
+      }
+
+      (patient(client), new_proposal(client, vocabulary, "a+{Char(u8('a' + i))}"))
+    })
+
+    hasty = bo.with_timeout(1s)
+    while_approving(ann, new_proposal(ann, large, "t+h"), () => {
+      _ = tasks.all(
+        () => tasks.map_index(20, i => {
+          expect approval(approvals[i].0, approvals[i].1).status() == 201
+        }),
+        () => after(1s, () => {
+          vocabulary = new_vocabulary(hasty, other_team)
+          expect downloaded(hasty, vocabulary, publish(hasty, vocabulary, "i+n")) == "i+n"
+
+          // A slow refusal would tell him that the team is busy.
+          expect try_proposing(hasty, large, "i+n").status() == 404
         }),
       )
     })
