@@ -6,7 +6,9 @@ import server/test_db
 import ./accounts { sign_up }
 import ./main { with_server }
 import ./proposals { approval, new_proposal, publish, try_proposing }
-import ./teams { new_member, new_team }
+import ./retractions { retraction }
+import ./script_keys { new_key }
+import ./teams { give_role, new_member, new_team }
 import ./versions { downloaded }
 import ./vocabularies { new_vocabulary }
 
@@ -100,6 +102,34 @@ test "whoever's writes pile up, people outside their teams are answered at once"
           expect try_proposing(hasty, large, "i+n").status() == 404
         }),
       )
+    })
+  })
+}
+
+test "every kind of write outwaits its team's longest publication" {
+  with_server(() => {
+    (ann, bo) = (sign_up("ann"), patient(sign_up("bo")))
+    team = new_team(ann)
+    (large, small) = (new_vocabulary(ann, team, "large"), new_vocabulary(ann, team))
+    expect give_role(ann, team, "bo", "owner") == 204
+    _ = new_member(ann, team, "cy", "reader")
+    _ = publish(ann, small, "t+h")
+    (key, proposal) = (new_key(ann, team), new_proposal(ann, small, "i+n"))
+
+    while_approving(ann, new_proposal(ann, large, "t+h"), () => {
+      statuses = tasks.map_index(9, i => match i {
+        0 => bo.delete("{team}/keys/{key.text_at("id")}").status()
+        1 => bo.delete("{team}/members/cy").status()
+        2 => give_role(bo, team, "bo", "owner")
+        3 => patient(ann).post("/logout", "").status()
+        4 => bo.post("{proposal}/reject", "\{}").status()
+        5 => bo.post("{team}/vocabularies", `{"name":"french"}`).status()
+        6 => try_proposing(bo, small, "e+r").status()
+        7 => retraction(bo, small, "th").status()
+        else => new_key(bo, team).status()
+      })
+
+      expect statuses == [204, 204, 204, 204, 204, 201, 201, 201, 201]
     })
   })
 }
