@@ -19,6 +19,9 @@ import ./teams
 import ./versions
 import ./vocabularies
 
+// A large publication takes minutes, and any of its team's writes may have to wait for it.
+const time_limit = 5m
+
 fn add_routes(edit router: http.Router<Text>) {
   accounts.add_routes(edit router)
   teams.add_routes(edit router)
@@ -27,7 +30,7 @@ fn add_routes(edit router: http.Router<Text>) {
   history.add_routes(edit router)
 
   // These may load a whole vocabulary, and write all of it (see slow/largest.py).
-  router.with(http.Options { time_limit: 5m, cpu: 30s, memory: 1 << 30 }, group => {
+  router.with(http.Options { time_limit, cpu: 30s, memory: 1 << 30 }, group => {
     proposals.add_routes(edit group)
     retractions.add_routes(edit group)
     versions.add_routes(edit group)
@@ -41,7 +44,7 @@ fn main() {
   system.private_file_modes()
   host = settings.host("HOST") else "127.0.0.1"
   port = settings.port("PORT") else 8080
-  http_config = http.Config { max_body: 65_536 }
+  http_config = http.Config { max_body: 65_536, time_limit, queue_timeout: 30s }
 
   // Check the settings first, since a migration can't be undone.
   http_config.validate(host)
