@@ -56,9 +56,11 @@ T stands for `/teams/:team`, and V for `T/vocabularies/:name`. A member is a `re
 A list has `items`, and a `next` to send as `?after=`. An error has a code in `error`, and a `message`. A merge that doesn't fit gets 409 `unknown_input` or `duplicate_token`, whose `field` says which merge it is. A retraction gets 409 `no_such_merge`, `not_latest`, or `has_dependents` with the `dependents` and their ranks. To retry a proposal, a review or a retraction safely, send an `Idempotency-Key` header.
 
 ## Limits
-A token has up to 1,024 bytes, a note 2,000 characters and a proposal 16 MiB of JSON. A vocabulary holds 300,000 merges and 8 MiB of tokens, counting retracted ones, and 100 open proposals. A team has up to 1,000 vocabularies, and someone who still owns 100 teams that they made can't make another.
+A token has up to 1,024 bytes, a note 2,000 characters and a proposal 16 MiB of JSON, which has to arrive within two minutes. A vocabulary holds 300,000 merges and 8 MiB of tokens, counting retracted ones, and 100 open proposals. A team has up to 1,000 vocabularies, and someone who still owns 100 teams that they made can't make another.
 
-Each publication loads the whole vocabulary, and the team's other writes wait for it. For a full vocabulary, a download took under a second and a small change about 5 s. Approving all of it at once took 40 s, retracting all of it 90 s, and the server used up to 900 MB.
+Each publication loads the whole vocabulary, and the team's other writes wait for it, for up to five minutes. For a full vocabulary, a download took under a second and a small change about 5 s. Approving all of it at once took 40 s, retracting all of it 90 s, and the server used up to 900 MB.
+
+A server works on two writes at a time for each team and each person, and queues the rest, so a busy team leaves database connections for the others. All teams can still be held up if seven publish large changes at once, or if some 500 writes are waiting.
 
 ## What's proved
 **Of a vocabulary's ledger in memory,** which every publication goes through:
@@ -88,4 +90,5 @@ The SQL, the other HTTP routes, the names in the history, roles and keys, keepin
 - src/model.tests draws proposals, reviews, retractions, repeats and restarts, and sends them through the routes and Postgres. It compares each reply with a plain model, and after each publication every download so far and the history.
 - src/access.tests tries every route as another team, as each role and as someone who has left, and searches for requests that break one of the database's rules or get a 500. For a vocabulary's routes, it also tests that no status or body tells an outsider what exists, or tells a key about an open proposal.
 - test/quotas.py reaches the quotas of merges and bytes on the built server, also with two proposals that only fit apart. Scenes race for the last team, vocabulary and open proposal.
-- test/real_size.py takes 50,000 merges through the built server. slow/largest.py, which the gate doesn't run, fills vocabularies to their limits.
+- src/turns.tests piles writes up behind a 90 s publication. They all have to succeed, and other teams have to be answered at once.
+- test/real_size.py takes 50,000 merges through the built server, and test/many_versions.py checks that a merge costs no more after many versions. slow/largest.py, which the gate doesn't run, fills vocabularies to their limits.

@@ -47,6 +47,12 @@ pub InTeam<least> is verbs.Caller<Text> {
   fn rank(self) -> Int { Int(@role) }
 }
 
+// This only chooses a write's queue. It's `admit` that lets the write in.
+pub fn is_member(person_id: Str, team_id: Str) -> Bool {
+  seats = Seats.rows_naming(http.any_owner(person_id))
+  db.one<Text>("select role from {seats} where tenant = {team_id}") is not none
+}
+
 fn wrong_role() -> error.Error {
   error.forbidden("your role doesn't allow that", code: "wrong_role")
 }

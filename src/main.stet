@@ -16,6 +16,7 @@ import ./proposals
 import ./retractions
 import ./script_keys
 import ./teams
+import ./turns
 import ./versions
 import ./vocabularies
 
@@ -45,6 +46,7 @@ fn main() {
   host = settings.host("HOST") else "127.0.0.1"
   port = settings.port("PORT") else 8080
   http_config = http.Config { max_body: 65_536, time_limit, queue_timeout: 30s }
+  in_turn = turns.InTurn { max_body: http_config.max_body }
 
   // Check the settings first, since a migration can't be undone.
   http_config.validate(host)
@@ -59,7 +61,15 @@ fn main() {
 
   cores.each(config.core_count(port), _ => {
     with Db = opened, Sessions = session_sql.in_db() {
-      http.serve(host, port, http_config, accounts.sign_in, http.coded_errors, add_routes)
+      http.serve(
+        host,
+        port,
+        http_config,
+        accounts.sign_in,
+        http.coded_errors,
+        add_routes,
+        order: in_turn,
+      )
     }
   })
 }

@@ -16,8 +16,9 @@ import ./tokens
 import ./vocabularies { Name, Note }
 
 pub fn add_routes(edit router: http.Router<Text>) {
-  // One proposal may bring a whole tokenizer.
-  router.with(http.Options { max_body: 16 << 20 }, group => {
+  // One proposal may bring a whole tokenizer. It's read during one of its team's turns, so it can't
+  // take forever.
+  router.with(http.Options { max_body: 16 << 20, body_timeout: 2m }, group => {
     group.change("POST /teams/:team/vocabularies/:name/proposals", propose)
   })
 

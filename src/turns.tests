@@ -133,3 +133,20 @@ test "every kind of write outwaits its team's longest publication" {
     })
   })
 }
+
+test "a member who sends slowly can't put off their own removal for long" {
+  with_server(() => {
+    ann = sign_up("ann")
+    team = new_team(ann)
+    vocabulary = new_vocabulary(ann, team)
+    slow = new_member(ann, team, "bo", "researcher").with_slow_body(20m).with_timeout(4m)
+    (route, longest_wait) = each(("retractions", 1s), ("proposals", 2m))
+
+    _ = tasks.all(
+      () => tasks.map_index(4, _ => slow.post("{vocabulary}/{route}", " ".repeat(1_000))),
+      () => after(1s, () => {
+        expect ann.with_timeout(longest_wait).delete("{team}/members/bo").status() == 204
+      }),
+    )
+  })
+}
