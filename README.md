@@ -83,7 +83,7 @@ These stop at the SQL. Writing the rows and reading them back is only tested.
 ## What's checked at run time
 - A ledger's rules are checked as it's loaded for a change, and again as it's saved.
 - Each download checks that its rows came in order of position, that the table has as many merges as when it was published, and that it keeps the rules on inputs and duplicates. If not, it gets a 500 and no file. The checks on order and on the rules are proved to pass just when they should, and to come before every file.
-- The database refuses to change or delete a published version or its merges. It also keeps versions numbered from 1 with no gaps, checks each new one's counts against its merges, and has a version for a proposal just when that's approved. That holds whichever program asks, unless that one drops or disables the rules, or truncates the tables.
+- The database refuses to change or delete a published version or its merges. It also keeps versions numbered from 1 with no gaps, checks each new one's counts against its merges, and has a version for a proposal just when that's approved. That holds whichever program asks, unless that one drops or disables the rules.
 
 ## What's only tested
 The SQL, the other HTTP routes, the names in the history, roles and keys, keeping teams apart, the other quotas, and what happens when people act at once or the server fails partway.

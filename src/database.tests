@@ -53,6 +53,10 @@ test "the database refuses any other writer's change to a published version" {
       "insert into merge select team, name, 2, '61', '62', 1 from vocabulary",
     )
 
+    // These refusals don't name a rule.
+    expect breaks("it failed", "truncate merge")
+    expect breaks("it failed", "truncate version cascade")
+
     expect downloaded(ann, vocabulary, 1) == "t+h i+n"
     expect downloaded(ann, vocabulary, 2) == "t+h"
   })
