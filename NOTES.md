@@ -1,11 +1,6 @@
 # Notes
 
 ## Open questions about the spec
-- **When is a version published?** The spec has a review, and also says that proposals always make a new version. Here a proposal waits for its review, and approving it publishes the next version. A rejected proposal makes none. A retraction has no review, and publishes at once.
-- **May someone approve their own proposal?** Here they may, so that a team of one can work. The history names both the proposer and the approver.
-- **Who shares a vocabulary?** Here it belongs to one team. People from other teams get it by being added as members, or through one of the team's keys.
-- **Who may sign up, and how much may they use?** Here anyone who can reach the server may, and nothing limits their rate or their disk. Rejected proposals are kept and count toward no quota, and a few accounts can hold up every team (README.md, Limits). The alternatives are a private network, invitations, or limits on each account.
-- **Should someone agree before they're added to a team?** Here they aren't asked. So a stranger can fill their list of teams, and can leave them as the last owner of one, which they then can't leave. The alternative is an invitation.
 - **Should a key end when its maker leaves?** Here it doesn't, so that training jobs go on. But someone who kept a key can still download every version after being removed, and the list of keys gives only its maker's id, and not their name.
 - **Should a retraction make room?** Here it doesn't, so a vocabulary that has ever had 300,000 merges takes no more, and the team has to start another.
 
@@ -20,7 +15,9 @@
 
 ## Other rules
 - A team always has an owner, so its last one can't leave or step down.
-- An owner adds people by their exact account name, without asking them. Anyone but the last owner may leave.
+- An owner adds people by their exact account name, without asking them. Anyone but the last owner may leave, and that one can hand the team on first.
+- A vocabulary belongs to one team. Others get it by being added as members, or through one of the team's keys.
+- Approving a proposal publishes it, and one may approve one's own. A rejected proposal makes no version, and is kept. A retraction needs no review.
 - A token is known by its bytes, so `ab`+`c` and `a`+`bc` make the same token.
 - A proposal is approved or refused as a whole. It has to fit the latest version both when it's made and when it's approved, so it can't build on another proposal that's still open. One that no longer fits stays open.
 - A retracted token may be proposed again, and then takes a new rank at the end.

@@ -7,7 +7,7 @@ An HTTP service on Postgres, where teams propose, review and retract the merges 
 
     DATABASE_URL=postgres://me@localhost/ledger tmp/main
 
-Without a database at hand, `kit/bin/with-database tmp/main` starts one for development. The server listens on `HOST` and `PORT`, or 127.0.0.1:8080, and `HOSTS` lists the names that it answers to. Anyone who can reach it can sign up.
+Without a database at hand, `kit/bin/with-database tmp/main` starts one for development. The server listens on `HOST` and `PORT`, or 127.0.0.1:8080, and `HOSTS` lists the names that it answers to. It's meant for a private network, since anyone who can reach it can sign up, with no limit on their rate or disk.
 
 This publishes `t+h`, `th+e` and `i+n`, retracts `th`, and downloads both versions:
 
