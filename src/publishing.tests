@@ -6,9 +6,9 @@ fn empty_ledger() -> Ledger {
 
 fn copies(count: Size, text: Str) -> List<Merge> { List.filled(count, merges_of(text)[0]) }
 
-test "a retracted merge still counts toward the quota of merges" {
+test "only the latest version's merges count toward the quota of merges" {
   var ledger = empty_ledger()
-  ledger.add(merges_of("t+h"))
+  ledger.add(merges_of("t+h i+n"))
   ledger.retract(token_of("th"), false)
   expect require_room(ledger, copies(299_999, "a+b")) succeeds
   expect require_room(ledger, copies(300_000, "a+b")) fails error.Error { status: 409, .. }

@@ -1,6 +1,6 @@
 #!/usr/bin/env python3
-"""Reaches a vocabulary's quotas of merges and of bytes, through the built server's routes."""
-from real_size import call, server, tree
+"""Reaches a version's quotas of merges and of bytes, through the built server's routes."""
+from real_size import as_csv, call, server, tree
 
 MAX_MERGES = 300_000
 MAX_BYTES = 8 << 20
@@ -34,10 +34,22 @@ def approve(vocabulary, proposal, status=201):
     return call(me, f"{vocabulary}/proposals/{proposal['number']}/approve", {}, status)
 
 
+def retract(vocabulary, token, with_dependents=False):
+    call(me, vocabulary + "/retractions", {"token": token.hex(), "with_dependents": with_dependents}, 201)
+
+
+def download(vocabulary, number):
+    return call(me, f"{vocabulary}/versions/{number}/merges.csv")
+
+
+def new_vocabulary(name):
+    call(me, team + "/vocabularies", {"name": name}, 201)
+    return f"{team}/vocabularies/{name}"
+
+
 def fill(name, first, rest, one_too_many):
     """`first` and `rest` fill a quota exactly. Publishes `first`, and returns a proposal of `rest`."""
-    call(me, team + "/vocabularies", {"name": name}, 201)
-    vocabulary = f"{team}/vocabularies/{name}"
+    vocabulary = new_vocabulary(name)
 
     # Each of these fits the empty vocabulary, but they're too much together.
     early, late = propose(vocabulary, first), propose(vocabulary, one_too_many)
@@ -64,6 +76,37 @@ with server():
     )
     assert approve(vocabulary, rest)["number"] == 2
 
-    # A full vocabulary can still lose merges, but that makes no room.
-    call(me, vocabulary + "/retractions", {"token": b"aa".hex(), "with_dependents": True}, 201)
-    assert propose(vocabulary, [(b"c", b"c")], 409)["error"] == "over_quota"
+    # A retraction makes just as much room as it takes out. With `bb`, `kept` comes to exactly 8 MiB.
+    bb, cc, dd = (b"b", b"b"), (b"c", b"c"), (b"d", b"d")
+    kept = long_tokens(b"a", half) + long_tokens(b"e", half - 2)
+    vocabulary = new_vocabulary("pruned")
+    approve(vocabulary, propose(vocabulary, kept[:4_000]))
+    approve(vocabulary, propose(vocabulary, kept[4_000:] + [bb]))
+    assert propose(vocabulary, [cc], 409)["error"] == "over_quota"
+    retract(vocabulary, b"bb")
+    assert propose(vocabulary, [cc, dd], 409)["error"] == "over_quota"
+
+    early, late = propose(vocabulary, [cc]), propose(vocabulary, [dd])
+    approve(vocabulary, early)
+    assert approve(vocabulary, late, 409)["error"] == "over_quota"
+    assert call(me, f"{vocabulary}/proposals/{late['number']}")["status"] == "open"
+    retract(vocabulary, b"cc")
+    assert download(vocabulary, approve(vocabulary, late)["number"]) == as_csv(kept + [dd])
+
+    # These rounds come to more than 8 MiB together.
+    table = [(b"a" * 2**power,) * 2 for power in range(9)] + [(b"a" * 512, bytes([byte])) for byte in range(256)]
+    assert size_of(table) == 132_350
+    vocabulary = new_vocabulary("rounds")
+    for _ in range(70):
+        approve(vocabulary, propose(vocabulary, table))
+        retract(vocabulary, b"aa", with_dependents=True)
+
+    assert download(vocabulary, 139) == download(vocabulary, 1) == as_csv(table)
+    assert download(vocabulary, 140) == as_csv([])
+    page = call(me, vocabulary + "/history")
+    history = page["items"]
+    while page.get("next"):
+        page = call(me, f"{vocabulary}/history?after={page['next']}")
+        history += page["items"]
+    assert [item["position"] for item in history] == list(range(18_550))
+    assert all(item["added_by"] == item["retracted_by"] == "ann" for item in history)
