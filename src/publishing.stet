@@ -107,16 +107,12 @@ pub fn load(edit tx: Tx, researcher: Researcher, name: Str) -> Ledger {
 const max_entries = 300_000
 const max_token_bytes = 8 << 20
 
-spec fn bytes_in(entries: [Entry]) -> Int { entries.sum(entry => bytes_made_by(entry.merge).size) }
-
-spec fn is_within_quotas(ledger: Ledger) -> Bool {
-  ledger.entries.size <= 300_000 and bytes_in(ledger.entries) <= 8 << 20
+spec fn is_within_quotas(table: [Merge]) -> Bool {
+  table.size <= 300_000 and table.sum(merge => bytes_made_by(merge).size) <= 8 << 20
 }
 
 pub fn require_room(ledger: Ledger, added: [Merge]) {
-  claim succeeds
-    == (ledger.entries.size + added.size <= 300_000
-      and bytes_in(ledger.entries) + added.sum(merge => bytes_made_by(merge).size) <= 8 << 20)
+  claim succeeds == is_within_quotas(ledger.current() + added)
 
   token_bytes = ledger.entries.sum(entry => entry.merge.token().bytes.size)
     + added.sum(merge => merge.token().bytes.size)
@@ -167,7 +163,9 @@ fn keep_rules<E>(edit ledger: Ledger, change: pure fn(edit Ledger) fails E | err
 
   claim keeps_versions(old ledger, ledger)
   claim if succeeds { keeps_history(old ledger, ledger) }
-  claim if succeeds and is_within_quotas(old ledger) { is_within_quotas(ledger) }
+  claim if succeeds and is_within_quotas((old ledger).current()) {
+    is_within_quotas(ledger.current())
+  }
 
   change(edit ledger)
 }
