@@ -2,7 +2,6 @@
 
 ## Open questions about the spec
 - **Should a key end when its maker leaves?** Here it doesn't, so that training jobs go on. But someone who kept a key can still download every version after being removed, and the list of keys gives only its maker's id, and not their name.
-- **Should a retraction make room?** Here it doesn't, so a vocabulary that has ever had 300,000 merges takes no more, and the team has to start another.
 
 ## What must always hold
 1. The ranks in a version run from zero upward, with no gaps or repeats.
@@ -10,8 +9,9 @@
 3. No two merges in a version make the same token.
 4. A version that I've pinned never changes. Every approved proposal and every retraction makes a new one.
 5. A retraction takes out only the merge that I named and, if I asked for it, those that depend on it. The rest keep their order.
-6. The history says who added and who retracted each merge.
+6. The history keeps every merge, retracted or not, and says who added and who retracted it.
 7. Nobody outside my team sees or changes its vocabularies, and a script's key only fetches published versions.
+8. No version has more than 300,000 merges or 8 MiB of tokens, and merges that stay within both are never refused for room.
 
 ## Other rules
 - A team always has an owner, so its last one can't leave or step down.
@@ -19,7 +19,7 @@
 - A vocabulary belongs to one team. Others get it by being added as members, or through one of the team's keys.
 - Approving a proposal publishes it, and one may approve one's own. A rejected proposal makes no version, and is kept. A retraction needs no review.
 - A token is known by its bytes, so `ab`+`c` and `a`+`bc` make the same token.
-- A proposal is approved or refused as a whole. It has to fit the latest version both when it's made and when it's approved, so it can't build on another proposal that's still open. One that no longer fits stays open.
+- A proposal is approved or refused as a whole. It has to fit the latest version, and have room there, both when it's made and when it's approved, so it can't build on another proposal that's still open. One that no longer fits stays open.
 - A retracted token may be proposed again, and then takes a new rank at the end.
 - Retracting the last merges publishes an empty version. There's no version 0.
 - Nothing deletes an account, a team, a vocabulary or a version.

@@ -56,7 +56,7 @@ T stands for `/teams/:team`, and V for `T/vocabularies/:name`. A member is a `re
 A list has `items`, and a `next` to send as `?after=`. An error has a code in `error`, and a `message`. A merge that doesn't fit gets 409 `unknown_input` or `duplicate_token`, whose `field` says which merge it is. A retraction gets 409 `no_such_merge`, `not_latest`, or `has_dependents` with the `dependents` and their ranks. To retry a proposal, a review or a retraction safely, send an `Idempotency-Key` header.
 
 ## Limits
-A token has up to 1,024 bytes, a note 2,000 characters and a proposal 16 MiB of JSON, which has to arrive within two minutes. A vocabulary holds 300,000 merges and 8 MiB of tokens, counting retracted ones, and 100 open proposals. A team has up to 1,000 vocabularies, and someone who still owns 100 teams that they made can't make another.
+A token has up to 1,024 bytes, a note 2,000 characters and a proposal 16 MiB of JSON, which has to arrive within two minutes. A version has up to 300,000 merges and 8 MiB of tokens, and merges that would take the latest one past either get 409 `over_quota`. Retracted merges don't count, and nothing limits how many a vocabulary has had. A vocabulary has up to 100 open proposals. A team has up to 1,000 vocabularies, and someone who still owns 100 teams that they made can't make another.
 
 Each publication loads the whole vocabulary, and the team's other writes wait for it, for up to five minutes. For a full vocabulary, a download took under a second and a small change about 5 s. Approving all of it at once took 40 s, retracting all of it 90 s, and the server used up to 900 MB.
 
@@ -67,7 +67,7 @@ A server works on two writes at a time for each team and each person, and queues
 - In each version that's published, every merge's inputs are base bytes or tokens of lower rank, and no two merges make the same token. A table is a list whose positions are its ranks, so those have no gaps or repeats.
 - Added merges that are within the quotas are refused just when they'd break that. Otherwise they take the next ranks, in order.
 - A retraction is refused just when no merge makes the token, or when others depend on it and weren't to go too. The list then has exactly those, with their ranks. Otherwise it takes out that merge and its dependents and no others, and the rest keep their order.
-- No publication takes a vocabulary past 300,000 merges or 8 MiB of tokens, and the check for room refuses nothing that's within both.
+- No publication takes a version past 300,000 merges or 8 MiB of tokens, and the check for room refuses nothing that's within both together with the latest version's merges.
 
 These stop at the ledger's calls. That a route passes in the merges or the token that you sent, and reports a refusal as it should, is only tested.
 

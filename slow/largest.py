@@ -7,7 +7,7 @@ import pathlib
 import sys
 
 sys.path.insert(0, str(pathlib.Path(__file__).parent.parent / "test"))
-from real_size import call, go_through, server, tree
+from real_size import call, go_through, publish, server, tree
 
 with server():
     for name, merges, batch_size in [
@@ -17,6 +17,9 @@ with server():
     ]:
         print(name)
         me, vocabulary = go_through(name, merges, batch_size)
+
+        # All of them have been retracted, so they fit again, and then it's full.
+        publish(me, vocabulary, merges, batch_size)
         more = [{"left": "62", "right": f"{byte:02x}"} for byte in range(256)]
         more += [{"left": "6262", "right": f"{byte:02x}"} for byte in range(256)]
         assert call(me, vocabulary + "/proposals", {"merges": more}, 409)["error"] == "over_quota"

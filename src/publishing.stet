@@ -5,7 +5,7 @@ import sql { Row }
 import server/db { Tx }
 import server/db_group
 import ./access { InTeam, Researcher }
-import ./ledger { Entry, Ledger, table_of }
+import ./ledger { Entry, Ledger, table_at, table_of }
 import ./merges { Merge, bytes_made_by, is_sound }
 import ./vocabularies
 
@@ -102,9 +102,9 @@ pub fn load(edit tx: Tx, researcher: Researcher, name: Str) -> Ledger {
 }
 
 // ## Quotas
-// Each publication loads the whole ledger, so retracted merges count too.
+// They apply to one version, so retracted merges don't count.
 
-const max_entries = 300_000
+const max_merges = 300_000
 const max_token_bytes = 8 << 20
 
 spec fn is_within_quotas(table: [Merge]) -> Bool {
@@ -114,9 +114,9 @@ spec fn is_within_quotas(table: [Merge]) -> Bool {
 pub fn require_room(ledger: Ledger, added: [Merge]) {
   claim succeeds == is_within_quotas(ledger.current() + added)
 
-  token_bytes = ledger.entries.sum(entry => entry.merge.token().bytes.size)
-    + added.sum(merge => merge.token().bytes.size)
-  if ledger.entries.size + added.size > max_entries or token_bytes > max_token_bytes {
+  var table = table_at(ledger.entries, ledger.latest)
+  table.extend(added)
+  if table.size > max_merges or table.sum(merge => merge.token().bytes.size) > max_token_bytes {
     fail error.conflict("the vocabulary has no room for those merges", code: "over_quota")
   }
 }

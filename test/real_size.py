@@ -56,6 +56,20 @@ def as_csv(merges):
     return "rank,left,right,token\r\n" + "".join(rows)
 
 
+def as_json(merges):
+    return [{"left": a.hex(), "right": b.hex()} for a, b in merges]
+
+
+def publish(me, vocabulary, merges, batch_size=300_000):
+    """Proposes and approves the merges, and returns the last version's number."""
+    for start in range(0, len(merges), batch_size):
+        batch = as_json(merges[start : start + batch_size])
+        number = call(me, vocabulary + "/proposals", {"merges": batch}, 201)["number"]
+        assert call(me, f"{vocabulary}/proposals/{number}")["merges"] == batch
+        version = call(me, f"{vocabulary}/proposals/{number}/approve", {}, 201)["number"]
+    return version
+
+
 def go_through(name, merges, batch_size):
     """Publishes the merges, retracts one and then all, and returns the token and the vocabulary."""
     login = {"name": name, "password": "a long password"}
@@ -64,12 +78,7 @@ def go_through(name, merges, batch_size):
     key = call(me, team + "/keys", {"label": "job", "password": login["password"]}, 201)["key"]
     call(me, team + "/vocabularies", {"name": "english"}, 201)
     vocabulary = team + "/vocabularies/english"
-
-    for start in range(0, len(merges), batch_size):
-        batch = [{"left": a.hex(), "right": b.hex()} for a, b in merges[start : start + batch_size]]
-        number = call(me, vocabulary + "/proposals", {"merges": batch}, 201)["number"]
-        assert call(me, f"{vocabulary}/proposals/{number}")["merges"] == batch
-        full = call(me, f"{vocabulary}/proposals/{number}/approve", {}, 201)["number"]
+    full = publish(me, vocabulary, merges, batch_size)
 
     # Nothing depends on the merge in the middle, and everything does on the first.
     middle = len(merges) // 2
