@@ -5,7 +5,6 @@ import json { Json }
 import sql { Row }
 import server/api_keys_sql
 import server/db { Tx }
-import server/db_group
 import server/http { SignedIn }
 import server/members_sql
 import server/owned
@@ -187,8 +186,6 @@ pub fn writable_versions(researcher: Researcher) -> sql.Writable<Versions> {
   Versions.writable(researcher.team)
 }
 
-pub fn ledger_key(researcher: Researcher, name: Str) -> db_group.Key {
-  db_group.owned_tables(Vocabularies.writable(researcher.team))
-    .with_table(Merges.writable(researcher.team))
-    .key([name])
+pub fn writable_merges(researcher: Researcher) -> sql.Writable<Merges> {
+  Merges.writable(researcher.team)
 }

@@ -51,7 +51,7 @@ pub Migrations is db.Schema {
           check ((status = 'open') = (reviewed_by is null)))
         """,
     ),
-    db_group.create_table,
+    db_group.create_table,  // Only older builds use this.
     db.step(
       "create_version",
       """
@@ -179,5 +179,24 @@ pub Migrations is db.Schema {
           add constraint one_version_per_proposal unique (proposal, vocabulary, team)
         """,
     ).ignorable(),
+
+    // With these, nothing reads a vocabulary's past to use its latest version. The first two count
+    // a version's merges for the rule above, and the last two find its table. The third is partial,
+    // so that Postgres can't take it for a search by position.
+    db.step(
+      "index_merge_by_addition",
+      "create index concurrently if not exists merge_by_addition on merge (added_in, vocabulary, team)",
+    ),
+    db.step(
+      "index_merge_by_retraction",
+      "create index concurrently if not exists merge_by_retraction on merge (retracted_in, vocabulary, team)",
+    ),
+    db.step(
+      "index_retracted_merges",
+      """
+        create index concurrently if not exists retracted_merges
+        on merge (vocabulary, team, retracted_in) where retracted_in is not null
+        """,
+    ),
   ]
 }

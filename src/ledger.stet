@@ -1,5 +1,6 @@
-// Every version of one vocabulary. The ledger lists each merge that was ever published, with the
-// versions that added and retracted it. A version's table is the merges that were in force then.
+// The versions of one vocabulary. A ledger lists merges, each with the versions that added and
+// retracted it, and a version's table is the merges that were in force then. One that's loaded for
+// a change leaves out those that were already retracted, so it has no earlier version whole.
 part proofs/ledger
 
 import sql { Row }
@@ -19,13 +20,13 @@ pub spec fn is_in_force(entry: Entry, version: Int) -> Bool {
   }
 }
 
-fn Entry.is_in(self, version: Int) -> Bool {
+pub fn Entry.is_in(self, version: Int) -> Bool {
   claim result == is_in_force(self, version)
 
   @added_in <= version and not (@retracted_in is some(retracted) and retracted <= version)
 }
 
-fn Entry.is_settled_by(self, version: Int) -> Bool {
+pub fn Entry.is_settled_by(self, version: Int) -> Bool {
   @added_in <= version and not (@retracted_in is some(retracted) and retracted > version)
 }
 

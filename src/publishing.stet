@@ -3,69 +3,119 @@ import error
 import json { Json }
 import sql { Row }
 import server/db { Tx }
-import server/db_group
 import ./access { InTeam, Researcher }
-import ./ledger { Entry, Ledger, table_at, table_of }
+import ./ledger { Entry, Ledger, is_in_force, table_at, table_of }
 import ./merges { Merge, bytes_made_by, is_sound }
 import ./vocabularies
 
 // ## The rows of a ledger
 
-data Head is Row { latest_version: Int = 0 }
+// A row's position counts all the merges that came before it, so it never changes. Ranks aren't
+// stored, so a retraction only writes the rows that it takes out.
+data Placed is Row { position: Int, entry: Entry }
 
-// An entry's key is its position in the ledger, which never changes. Ranks aren't stored, so a
-// retraction only writes the rows that it takes out.
-data Stored { head: Head = Head {}, entries: Map<Int, Entry> = Map() }
+// What a publication loads. A past may be of any length, so this has only the latest version's
+// rows.
+data Stored { latest: Int, rows: List<Placed>, next_position: Int }
 
-fn Stored.tables(edit self, edit tables: db_group.Tables) {
-  tables.required_row("vocabulary (team, name)", edit @head)
-  tables.rows("merge (team, vocabulary, position)", edit @entries)
+// What a publication saves. The new version retracts one list of rows, and adds the other.
+data Writes { published: Published, retracted: List<Placed>, added: List<Placed> }
+
+spec fn entries_of(rows: [Placed]) -> [Entry] { rows.map(row => row.entry) }
+
+spec fn rows_of(all: [Placed], version: Int) -> [Placed] {
+  all.filter(row => is_in_force(row.entry, version))
 }
 
-spec fn holds(stored: Stored, ledger: Ledger) -> Bool {
-  stored.head.latest_version == ledger.latest
-    and stored.entries.size == ledger.entries.size
-    and every position, entry in ledger.entries { stored.entries.get(position) == some(entry) }
+// Whether `stored` is what's loaded of a vocabulary that has all these rows.
+spec fn is_loaded_from(stored: Stored, all: [Placed]) -> Bool {
+  stored.rows == rows_of(all, stored.latest)
+    and stored.next_position == all.size
+    and every at, row in all {
+      row.position == at and row.entry.is_settled_by(stored.latest)
+    }
 }
 
-fn Stored.of(ledger: Ledger) -> Stored {
-  claim holds(result, ledger)
-
-  var entries = Map<Int, Entry>()
-  for position, entry in ledger.entries { entries[position] = entry }
-  Stored { head: Head { latest_version: ledger.latest }, entries }
+spec fn row_after(row: Placed, writes: Writes) -> Placed {
+  if writes.retracted.any(each => each.position == row.position) {
+    Placed { ..row, entry: Entry { ..row.entry, retracted_in: writes.published.number } }
+  } else {
+    row
+  }
 }
 
-// Returns none if a position is missing, or the rows break a ledger's rules.
+// All of a vocabulary's rows, once `save` has run.
+spec fn rows_after(all: [Placed], writes: Writes) -> [Placed] {
+  all.map(row => row_after(row, writes)) + writes.added
+}
+
+// Returns none if the rows are out of order, or break a ledger's rules.
 fn Stored.ledger(self) -> Ledger? {
-  claim if result is some(ledger) { holds(self, ledger) }
+  claim if result is some(ledger) {
+    ledger.latest == @latest and ledger.entries == entries_of(@rows)
+  }
 
   // Whatever ledger was saved is loaded again.
   claim every ledger: Ledger {
-    if holds(self, ledger) { result == some(ledger) }
+    if is_in_order(@rows) and ledger.latest == @latest and ledger.entries == entries_of(@rows) {
+      result == some(ledger)
+    }
   }
 
-  var entries = List<Entry>()
-  for position in 0..@entries.size { entries.push(try @entries.get(position)) }
-  Ledger.of(@head.latest_version, entries)
+  Ledger.of(@latest, try entries_in(@rows))
 }
 
-fn Stored.is_valid(self) -> Bool { @ledger() is not none }
+// Moves on to the next version, which `changed` has. It's this one's ledger after a publication.
+fn Stored.advance(edit self, changed: Ledger) -> Writes {
+  proved require changed.latest == @latest + 1
+  proved require keeps_history(entries_of(@rows), changed.entries, changed.latest)
+  claim @latest == changed.latest
+    and entries_of(@rows) == changed.entries.filter(entry => is_in_force(entry, changed.latest))
+  claim result.published.number == changed.latest
+    and result.published.merge_count == changed.current().size
+  claim every all: List<Placed> {
+    if is_loaded_from(old self, all) {
+      is_loaded_from(self, rows_after(all, result))
+        and keeps_history(entries_of(all), entries_of(rows_after(all, result)), changed.latest)
+    }
+  }
+
+  rows = List.filled_by(changed.entries.size, at => {
+    position = if at < @rows.size { @rows[at].position } else { @next_position + at - @rows.size }
+    Placed { position, entry: changed.entries[at] }
+  })
+
+  writes = Writes {
+    published: describe_latest(changed),
+    retracted: rows.filter(row => row.entry.retracted_in == changed.latest),
+    added: rows[@rows.size..],
+  }
+
+  self = Stored {
+    latest: changed.latest,
+    rows: rows.filter(row => row.entry.is_in(changed.latest)),
+    next_position: @next_position + writes.added.size,
+  }
+
+  writes
+}
 
 fn damaged() -> error.Error { error.other("a vocabulary's stored merges break its rules") }
 
 // ## Reading
 
-data Placed is Row { position: Int, entry: Entry }
-
 spec fn is_in_order(rows: [Placed]) -> Bool {
   every at in 1..rows.size { rows[at - 1].position < rows[at].position }
 }
 
-fn select_rows<least>(edit tx: Tx, member: InTeam<least>, name: Str) -> List<Placed> {
-  tx.all<Placed>(
-    "select * from {access.merges(member)} where vocabulary = {name} order by position"
-  )
+// Each half has an index, which leaves out the merges that were retracted before this version.
+fn select_rows<least>(edit tx: Tx, member: InTeam<least>, name: Str, version: Int) -> List<Placed> {
+  added = access.merges(member).where("vocabulary = {name} and added_in <= {version}")
+  tx.all<Placed>("""
+    select * from {added} where retracted_in is null
+    union all select * from {added} where retracted_in > {version}
+    order by position
+    """)
 }
 
 // Ranks come from the order of the rows. A proof can't see a statement's `order by`, so this tests
@@ -83,22 +133,34 @@ fn entries_in(take rows: List<Placed>) -> List<Entry>? {
   entries
 }
 
-// Returns a vocabulary's entries in order, including the retracted ones.
-pub fn entries<least>(edit tx: Tx, member: InTeam<least>, name: Str) -> List<Entry> {
+// Returns the entries that were in force in a version, in order.
+pub fn entries<least>(edit tx: Tx, member: InTeam<least>, name: Str, version: Int) -> List<Entry> {
   claim if succeeds {
-    any select_rows<least>(_, _, selected) returned rows {
-      selected == name and is_in_order(rows) and result == rows.map(row => row.entry)
+    any select_rows<least>(_, _, selected, selected_version) returned rows {
+      selected == name
+        and selected_version == version
+        and is_in_order(rows)
+        and result == rows.map(row => row.entry)
     }
   }
 
-  entries_in(select_rows(edit tx, member, name)) else fail damaged()
+  entries_in(select_rows(edit tx, member, name, version)) else fail damaged()
 }
 
-// Returns a vocabulary's ledger, which stays current while the researcher's change has the team
-// locked.
-pub fn load(edit tx: Tx, researcher: Researcher, name: Str) -> Ledger {
+fn select_stored(edit tx: Tx, researcher: Researcher, name: Str) -> Stored {
   latest = vocabularies.find(edit tx, researcher, name).latest_version
-  Ledger.of(latest, entries(edit tx, researcher, name)) else fail damaged()
+  next_position = tx.one<Int>("""
+    select position + 1 from {access.merges(researcher)} where vocabulary = {name}
+    order by position desc limit 1
+    """)
+    else 0
+  Stored { latest, rows: select_rows(edit tx, researcher, name, latest), next_position }
+}
+
+// Returns the ledger of a vocabulary's latest version, which stays current while the researcher's
+// change has the team locked.
+pub fn load(edit tx: Tx, researcher: Researcher, name: Str) -> Ledger {
+  select_stored(edit tx, researcher, name).ledger() else fail damaged()
 }
 
 // ## Quotas
@@ -133,24 +195,23 @@ pub data Credit is Row {
 
 pub data Published is Json, Row { number: Int, merge_count: Int, added: Int, retracted: Int }
 
+data MergeRow is Row { vocabulary: Text, placed: Placed }
 data VersionRow is Row { vocabulary: Text, published: Published, credit: Credit }
 
-spec fn keeps_versions(before: Ledger, after: Ledger) -> Bool {
+spec fn keeps_versions(before: [Entry], after: [Entry], latest_before: Int) -> Bool {
   every version: Int {
-    if version <= before.latest {
-      table_of(after.entries, version) == table_of(before.entries, version)
-    }
+    if version <= latest_before { table_of(after, version) == table_of(before, version) }
   }
 }
 
 // The history takes its names from the versions that an entry names. So earlier entries stay, and
 // whatever is added or retracted names the new version.
-spec fn keeps_history(before: Ledger, after: Ledger) -> Bool {
-  after.entries.size >= before.entries.size and every at, entry in after.entries {
-    match before.entries.get(at) {
+spec fn keeps_history(before: [Entry], after: [Entry], new_version: Int) -> Bool {
+  after.size >= before.size and every at, entry in after {
+    match before.get(at) {
       some(was) => entry == was
-        or (was.retracted_in is none and entry == Entry { ..was, retracted_in: after.latest })
-      none => entry.added_in == after.latest and entry.retracted_in is none
+        or (was.retracted_in is none and entry == Entry { ..was, retracted_in: new_version })
+      none => entry.added_in == new_version and entry.retracted_in is none
     }
   }
 }
@@ -161,8 +222,11 @@ fn keep_rules<E>(edit ledger: Ledger, change: pure fn(edit Ledger) fails E | err
     ledger.latest == (old ledger).latest + 1 and is_sound(ledger.current())
   }
 
-  claim keeps_versions(old ledger, ledger)
-  claim if succeeds { keeps_history(old ledger, ledger) }
+  claim keeps_versions((old ledger).entries, ledger.entries, (old ledger).latest)
+  claim if succeeds {
+    keeps_history((old ledger).entries, ledger.entries, ledger.latest)
+  }
+
   claim if succeeds and is_within_quotas((old ledger).current()) {
     is_within_quotas(ledger.current())
   }
@@ -170,26 +234,32 @@ fn keep_rules<E>(edit ledger: Ledger, change: pure fn(edit Ledger) fails E | err
   change(edit ledger)
 }
 
-// Changes the rows that are to be saved, and describes their new version.
-fn Stored.publish<E>(edit self, change: pure fn(edit Ledger) fails E | error.Error) -> Published {
+// Returns what has to be saved, and leaves what should be loaded after that.
+fn Stored.publish<E>(edit self, change: pure fn(edit Ledger) fails E | error.Error) -> Writes {
   claim if succeeds {
-    (old self).ledger() is some(before)
-      and @ledger() is some(after)
-      and after.latest == before.latest + 1
-      and keeps_versions(before, after)
-      and keeps_history(before, after)
-      and result.number == after.latest
-      and result.merge_count == after.current().size
+    @latest == old @latest + 1 and result.published.number == @latest
+  }
+
+  // This is about all of the vocabulary's rows, and not just those that were loaded.
+  claim every all: List<Placed> {
+    if succeeds and is_loaded_from(old self, all) {
+      saved = rows_after(all, result)
+      keeps_versions(entries_of(all), entries_of(saved), old @latest)
+        and keeps_history(entries_of(all), entries_of(saved), @latest)
+        and is_loaded_from(self, saved)
+        and @ledger() is some(after)
+        and after.current() == table_of(entries_of(saved), @latest)
+        and result.published.merge_count == after.current().size
+    }
   }
 
   var ledger = @ledger() else fail damaged()
   keep_rules(edit ledger, change)
-  self = Stored.of(ledger)
-  describe_latest(ledger)
+  @advance(ledger)
 }
 
-// Locks the vocabulary, and saves the one new version that `change` makes. It fails with 404 if the
-// team has no such vocabulary, and saves nothing if `change` fails.
+// Saves the one new version that `change` makes, while the researcher has the team locked. It fails
+// with 404 if the team has no such vocabulary, and saves nothing if `change` fails.
 pub fn publish<E>(
   edit tx: Tx,
   researcher: Researcher,
@@ -197,14 +267,26 @@ pub fn publish<E>(
   credit: Credit,
   change: pure fn(edit Ledger) fails E | error.Error,
 ) -> Published {
-  key = access.ledger_key(researcher, name)
-  (published, _) = db_group.update(
-    edit tx,
-    key,
-    Stored {},
-    Stored.tables,
-    Stored.is_valid,
-    stored => stored.publish(change),
+  var stored = select_stored(edit tx, researcher, name)
+  writes = stored.publish(change)
+  save(edit tx, researcher, name, credit, writes)
+
+  // The proofs can't see the SQL, so this tests what it did.
+  saved = select_stored(edit tx, researcher, name)
+  if saved != stored or saved.ledger() is none { fail damaged() }
+  writes.published
+}
+
+fn save(edit tx: Tx, researcher: Researcher, name: Str, credit: Credit, writes: Writes) {
+  (published, merges) = (writes.published, access.writable_merges(researcher))
+  _ = tx.insert_all(merges, writes.added.map(placed => MergeRow { vocabulary: name, placed }))
+
+  // These rows are all there already. A conflict is always found by the primary key, where an
+  // `update` might be planned to read the whole past for each of them.
+  _ = tx.insert_all(
+    merges,
+    writes.retracted.map(placed => MergeRow { vocabulary: name, placed }),
+    on_conflict: "(team, vocabulary, position) do update set retracted_in = {published.number}",
   )
 
   tx.insert(access.writable_versions(researcher), VersionRow {
@@ -213,7 +295,10 @@ pub fn publish<E>(
     credit,
   })
 
-  published
+  tx.must_change("""
+    update {access.writable_vocabularies(researcher)} set latest_version = {published.number}
+    where name = {name}
+    """)
 }
 
 fn describe_latest(ledger: Ledger) -> Published {

@@ -4,6 +4,10 @@ fn empty_ledger() -> Ledger {
   Ledger.of(0, []) else panic("an empty ledger breaks no rule")
 }
 
+fn placed(position: Int, merge: Merge, added_in: Int) -> Placed {
+  Placed { position, entry: Entry { merge, added_in } }
+}
+
 fn copies(count: Size, text: Str) -> List<Merge> { List.filled(count, merges_of(text)[0]) }
 
 test "only the latest version's merges count toward the quota of merges" {
@@ -20,13 +24,22 @@ test "a vocabulary's tokens may come to 8 MiB" {
   expect require_room(empty_ledger(), full + merges_of("a+b")) fails error.Error { status: 409, .. }
 }
 
-test "rows with a gap in their positions aren't a ledger" {
-  var ledger = empty_ledger()
-  ledger.add(merges_of("t+h i+n"))
-  var stored = Stored.of(ledger)
-  expect stored.is_valid()
-  _ = stored.entries.swap_remove(0)
-  expect not stored.is_valid()
+test "a publication keeps its rows' positions, and puts new ones after any that were retracted" {
+  [th, the, on] = merges_of("t+h th+e o+n") else panic("there are three")
+  var stored = Stored { latest: 5, rows: [placed(2, th, 1), placed(7, the, 3)], next_position: 9 }
+
+  retraction = stored.publish(ledger => ledger.retract(token_of("the"), false))
+  expect retraction.retracted.map(row => row.position) == [7] and retraction.added.is_empty()
+
+  addition = stored.publish(ledger => ledger.add([on]))
+  expect addition.added == [placed(9, on, 7)] and addition.retracted.is_empty()
+  expect stored
+    == Stored { latest: 7, rows: [placed(2, th, 1), placed(9, on, 7)], next_position: 10 }
+}
+
+test "rows that lack a merge's input aren't a ledger" {
+  rows = [placed(1, merges_of("th+e")[0], 1)]
+  expect Stored { latest: 1, rows, next_position: 2 }.ledger() is none
 }
 
 fn is_read(positions: [Int]) -> Bool {

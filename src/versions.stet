@@ -65,8 +65,9 @@ fn show_version(reader: Reader, edit tx: Tx, name: Name, number: Int) -> Version
 fn download(reader: Reader, edit tx: Tx, name: Name, number: Int) -> http.Response {
   // The body is the table of the version that was asked for, and that table keeps the rules.
   claim if succeeds {
-    any publishing.entries<0>(_, _, loaded) returned entries {
+    any publishing.entries<0>(_, _, loaded, loaded_version) returned entries {
       loaded == name
+        and loaded_version == number
         and result.bytes() is some(body)
         and body == file_of(table_of(entries, number))
         and is_sound(table_of(entries, number))
@@ -74,7 +75,7 @@ fn download(reader: Reader, edit tx: Tx, name: Name, number: Int) -> http.Respon
   }
 
   version = show_version(reader, edit tx, name, number)
-  pinned = ledger.table_at(publishing.entries(edit tx, reader, name), number)
+  pinned = ledger.table_at(publishing.entries(edit tx, reader, name, number), number)
   if not version.could_have(pinned) {
     fail error.other("a published version's stored merges are damaged")
   }

@@ -41,10 +41,14 @@ def with_a_past(name):
 
 
 with server():
-    me = call(None, "/accounts", {"name": "ann", "password": "a long password"})["token"]
     sql("alter table merge set (autovacuum_enabled = false)")
-    for number in range(50):
-        publish(me, new_vocabulary(me, f"other{number}"), table)
+
+    # Statistics list up to 100 teams and names. With more than that, Postgres expects a vocabulary
+    # that isn't listed to have one row. With fewer it expects none, and may take any index.
+    for name in ["ann", "bo"]:
+        me = call(None, "/accounts", {"name": name, "password": "a long password"})["token"]
+        for number in range(60):
+            publish(me, new_vocabulary(me, f"{name}{number}"), table)
 
 # Its plans also depend on what it knows of the table.
 english = with_a_past("english")
