@@ -1,4 +1,6 @@
 // Keeps each vocabulary's ledger in the database. `publish` is the only way to change one.
+part proofs/publishing
+
 import error
 import json { Json }
 import sql { Row }
@@ -49,46 +51,67 @@ spec fn rows_after(all: [Placed], writes: Writes) -> [Placed] {
   all.map(row => row_after(row, writes)) + writes.added
 }
 
-// Returns none if the rows are out of order, or break a ledger's rules.
+spec fn latest_table(stored: Stored) -> [Merge] { table_of(entries_of(stored.rows), stored.latest) }
+
+// Apart from the order, these are a Ledger's own rules. So whatever ledger was saved is loaded
+// again.
+spec fn is_a_ledger(stored: Stored) -> Bool {
+  is_in_order(stored.rows)
+    and is_sound(latest_table(stored))
+    and every entry in entries_of(stored.rows) { entry.is_settled_by(stored.latest) }
+}
+
 fn Stored.ledger(self) -> Ledger? {
+  claim (result is not none) == is_a_ledger(self)
   claim if result is some(ledger) {
     ledger.latest == @latest and ledger.entries == entries_of(@rows)
   }
 
-  // Whatever ledger was saved is loaded again.
-  claim every ledger: Ledger {
-    if is_in_order(@rows) and ledger.latest == @latest and ledger.entries == entries_of(@rows) {
-      result == some(ledger)
-    }
-  }
-
   Ledger.of(@latest, try entries_in(@rows))
+}
+
+// Returns the position for a ledger's entry. The loaded ones come first, and then any new ones.
+fn Stored.position_of(self, at: Size) -> Int {
+  if at < @rows.size { @rows[at].position } else { @next_position + at - @rows.size }
 }
 
 // Moves on to the next version, which `changed` has. It's this one's ledger after a publication.
 fn Stored.advance(edit self, changed: Ledger) -> Writes {
   proved require changed.latest == @latest + 1
   proved require keeps_history(entries_of(@rows), changed.entries, changed.latest)
-  claim @latest == changed.latest
-    and entries_of(@rows) == changed.entries.filter(entry => is_in_force(entry, changed.latest))
-  claim result.published.number == changed.latest
+  claim @latest == changed.latest and latest_table(self) == changed.current()
+  claim result.published.number == @latest
     and result.published.merge_count == changed.current().size
   claim every all: List<Placed> {
     if is_loaded_from(old self, all) {
       is_loaded_from(self, rows_after(all, result))
-        and keeps_history(entries_of(all), entries_of(rows_after(all, result)), changed.latest)
+        and keeps_history(entries_of(all), entries_of(rows_after(all, result)), @latest)
     }
   }
 
   rows = List.filled_by(changed.entries.size, at => {
-    position = if at < @rows.size { @rows[at].position } else { @next_position + at - @rows.size }
-    Placed { position, entry: changed.entries[at] }
+    Placed { position: @position_of(at), entry: changed.entries[at] }
   })
 
   writes = Writes {
     published: describe_latest(changed),
     retracted: rows.filter(row => row.entry.retracted_in == changed.latest),
     added: rows[@rows.size..],
+  }
+
+  proof own_rows_suffice(rows, changed.latest)
+  prove entries_of(rows) == changed.entries
+  prove every all: List<Placed> {
+    if is_loaded_from(self, all) {
+      saved = rows_after(all, writes)
+      keeps_history(entries_of(all), entries_of(saved), changed.latest)
+        and rows_of(saved, changed.latest) == rows_of(rows, changed.latest)
+        and every at, row in saved {
+          row.position == at and row.entry.is_settled_by(changed.latest)
+        }
+    }
+  } by {
+    if is_loaded_from(self, all) { saving(all, self, rows, writes) }
   }
 
   self = Stored {
@@ -240,6 +263,10 @@ fn Stored.publish<E>(edit self, change: pure fn(edit Ledger) fails E | error.Err
     @latest == old @latest + 1 and result.published.number == @latest
   }
 
+  claim if succeeds and is_within_quotas(latest_table(old self)) {
+    is_within_quotas(latest_table(self))
+  }
+
   // This is about all of the vocabulary's rows, and not just those that were loaded.
   claim every all: List<Placed> {
     if succeeds and is_loaded_from(old self, all) {
@@ -247,15 +274,31 @@ fn Stored.publish<E>(edit self, change: pure fn(edit Ledger) fails E | error.Err
       keeps_versions(entries_of(all), entries_of(saved), old @latest)
         and keeps_history(entries_of(all), entries_of(saved), @latest)
         and is_loaded_from(self, saved)
-        and @ledger() is some(after)
-        and after.current() == table_of(entries_of(saved), @latest)
-        and result.published.merge_count == after.current().size
+        and is_a_ledger(self)
+        and latest_table(self) == table_of(entries_of(saved), @latest)
+        and result.published.merge_count == latest_table(self).size
     }
   }
 
   var ledger = @ledger() else fail damaged()
   keep_rules(edit ledger, change)
-  @advance(ledger)
+  writes = @advance(ledger)
+  prove every all: List<Placed> {
+    if is_loaded_from(old self, all) {
+      saved = rows_after(all, writes)
+      keeps_versions(entries_of(all), entries_of(saved), old @latest)
+        and table_of(entries_of(saved), @latest) == ledger.current()
+        and is_a_ledger(self)
+    }
+  } by {
+    if is_loaded_from(old self, all) {
+      history_keeps_versions(entries_of(all), entries_of(rows_after(all, writes)), old @latest)
+      own_rows_suffice(rows_after(all, writes), @latest)
+      loaded_rows(rows_after(all, writes), @latest)
+    }
+  }
+
+  writes
 }
 
 // Saves the one new version that `change` makes, while the researcher has the team locked. It fails
