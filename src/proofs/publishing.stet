@@ -16,9 +16,7 @@ proof fn saving(all: [Placed], before: Stored, rows: [Placed], writes: Writes) {
   claim every at, row in saved { row.position == at and row.entry.is_settled_by(version) }
   claim rows_of(saved, version) == rows_of(rows, version)
 
-  loaded_rows(all, before.latest)
   prove every at, row in before.rows { row_after(row, writes) == rows[at] }
-  prove rows_after(before.rows, writes) == rows
   unloaded_rows_stay_out(all, before.latest, writes)
   filter_join(
     all.map(row => row_after(row, writes)),
