@@ -1,0 +1,99 @@
+// Starts the server on what an older build left in the database.
+import json { Json }
+import sql
+import server/db { Schema }
+import server/scenarios
+import server/test_db
+import ./accounts { sign_up }
+import ./database { Migrations, send_directly }
+import ./main
+import ./merges { Merge, token_of }
+import ./proposals { approval }
+import ./retractions { retraction }
+import ./tokens { Token }
+
+with scenarios
+
+// The last build that counted retracted merges had this many migrations.
+const old_steps = 23
+
+// What it saved for 63 rounds, each of which added `long_merges` and then retracted them. It
+// refused a 64th.
+const rounds: Sql = """
+  insert into st_member (id, name, login_name, stamp) values ('1', 'bo', 'bo', '');
+  insert into team values ('tenant:old', 'Lab');
+  with head as (insert into vocabulary values ('tenant:old', 'english', 126)),
+  proposals as (
+    insert into proposal
+      (team, vocabulary, number, merges, merge_count, note, proposed_by, status, reviewed_by)
+    select 'tenant:old', 'english', round, '[]', 265, '', '1', 'approved', '1'
+    from generate_series(1, 63) round),
+  versions as (
+    insert into version
+      (team, vocabulary, number, merge_count, added, retracted, author, note, proposal)
+    select 'tenant:old', 'english', n, 265 * (n % 2), 265 * (n % 2), 265 * (1 - n % 2), '1', '',
+      case when n % 2 = 1 then (n + 1) / 2 end
+    from generate_series(1, 126) n)
+  insert into merge
+  select 'tenant:old', 'english', 265 * round + rank, repeat('61', 1 << least(rank, 9)),
+    case when rank < 9 then repeat('61', 1 << rank) else lpad(to_hex(rank - 9), 2, '0') end,
+    2 * round + 1, 2 * round + 2
+  from generate_series(0, 62) round, generate_series(0, 264) rank
+  """
+
+fn long_merges() -> List<Merge> {
+  List.filled_by(265, rank => {
+    left = token_of("a".repeat(1 << min(rank, 9)))
+    Merge { left, right: if rank < 9 { left } else { Token { bytes: [u8(rank - 9)] } } }
+  })
+}
+
+data Item is Json {
+  position: Int,
+  token: Token,
+  added_in: Int,
+  added_by: Text,
+  retracted_in: Int,
+  retracted_by: Text,
+}
+
+test "a vocabulary that an older build called full has room, and keeps its versions and history" {
+  set_time_limit(5m)
+  test_db.run(main.main, Migrations.steps[..old_steps], inserts: [rounds], () => {
+    ann = sign_up("ann")
+    send_directly("""
+      insert into st_seat (tenant, who, role)
+      select 'tenant:old', id, 'owner' from st_member where name = 'ann'
+      """)
+
+    (vocabulary, merges) = ("/teams/tenant:old/vocabularies/english", long_merges())
+    proposed = ann.post("{vocabulary}/proposals", json.object().put("merges", merges).finish())
+    expect proposed.status() == 201
+    expect approval(ann, "{vocabulary}/proposals/64").int_at("number") == 127
+    expect retraction(ann, vocabulary, "aa", with_dependents: true).int_at("number") == 128
+
+    header = "rank,left,right,token\r\n"
+    var file = copy header
+    for rank, merge in merges {
+      file.add("{rank},{merge.left},{merge.right},{merge.token()}\r\n")
+    }
+
+    for number in 1..=128 {
+      expect ann.get("{vocabulary}/versions/{number}/merges.csv").body
+        == if number % 2 == 1 { file } else { header }
+    }
+
+    for round in 0..64 {
+      (added_in, name) = (2 * round + 1, if round < 63 { "bo" } else { "ann" })
+      items = ann.get("{vocabulary}/history?added_in={added_in}").json_at("items")
+      expect json.decode<List<Item>>(items) == List.filled_by(265, rank => Item {
+        position: 265 * round + rank,
+        token: merges[rank].token(),
+        added_in,
+        added_by: name,
+        retracted_in: added_in + 1,
+        retracted_by: name,
+      })
+    }
+  })
+}
