@@ -3,7 +3,7 @@ import ./accounts { sign_up }
 import ./main { with_server }
 import ./proposals { publish, try_proposing }
 import ./retractions { retraction }
-import ./teams { new_member, new_team }
+import ./teams { give_role, new_member, new_team }
 import ./versions { downloaded }
 import ./vocabularies { new_vocabulary }
 
@@ -56,5 +56,47 @@ test "an owner makes a key with their password, and it works until it's revoked"
     expect listed.int_at("items.size") == 1 and not listed.contains(key.text_at("key"))
     expect ann.delete("{team}/keys/{key.text_at("id")}").status() == 204
     expect script_with(key).get("{vocabulary}/versions").status() == 401
+  })
+}
+
+// Returns the team's keys, oldest first, as in "ann true, bob false".
+fn makers(owner: TestClient, team: Str) -> Text {
+  listed = owner.get("{team}/keys")
+  List
+    .filled_by(listed.int_at("items.size"), at => {
+      "{listed.text_at("items.{at}.made_by")} {listed.json_at("items.{at}.maker_in_team")}"
+    })
+    .join(", ")
+}
+
+test "the list of keys says who made each, and whether they're still in the team" {
+  with_server(() => {
+    ann = sign_up("ann")
+    team = new_team(ann)
+    (vocabulary, bob) = (new_vocabulary(ann, team), new_member(ann, team, "bob", "owner"))
+    _ = publish(ann, vocabulary, "t+h")
+    _ = new_team(bob)
+
+    training = `{"label":"training","password":"a long password"}`
+    (anns, bobs) = (ann.post("{team}/keys", training), bob.post("{team}/keys", training))
+    expect makers(ann, team) == "ann true, bob true"
+
+    // Each field that a new key has is listed too.
+    listed = ann.get("{team}/keys")
+    for field in ["id", "label", "creator", "scopes", "role", "created_at", "active", "revoked"] {
+      expect listed.json_at("items.1.{field}") == bobs.json_at(field)
+    }
+
+    expect ann.delete("{team}/members/bob").status() == 204
+    expect makers(ann, team) == "ann true, bob false"
+    expect downloaded(script_with(bobs), vocabulary, 1) == "t+h"
+
+    expect give_role(ann, team, "bob", "reader") == 204
+    expect makers(ann, team) == "ann true, bob true"
+    expect bob.get("{team}/keys").status() == 403
+
+    expect ann.delete("{team}/keys/{bobs.text_at("id")}").status() == 204
+    expect script_with(bobs).get("{vocabulary}/versions/1/merges.csv").status() == 401
+    expect downloaded(script_with(anns), vocabulary, 1) == "t+h"
   })
 }
