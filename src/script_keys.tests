@@ -1,3 +1,5 @@
+import random
+import sim
 import server/scenarios { Reply, TestClient, as_user }
 import ./accounts { sign_up }
 import ./main { with_server }
@@ -98,5 +100,57 @@ test "the list of keys says who made each, and whether they're still in the team
     expect ann.delete("{team}/keys/{bobs.text_at("id")}").status() == 204
     expect script_with(bobs).get("{vocabulary}/versions/1/merges.csv").status() == 401
     expect downloaded(script_with(anns), vocabulary, 1) == "t+h"
+  })
+}
+
+// Reads the team's keys two at a time, and returns each one's id, maker and whether they're a
+// member.
+fn all_keys(owner: TestClient, team: Str) -> List<(Text, Text, Bool)> {
+  var keys = List<(Text, Text, Bool)>(), path = "{team}/keys?limit=2"
+  loop {
+    page = json.parse(owner.get(path).body)
+    for key in page.at("items").items() {
+      keys.push((key.at("id").text(), key.at("made_by").text(), key.at("maker_in_team").bool()))
+    }
+
+    path = "{team}/keys?limit=2&after={page.at("next").opt_text() else return keys}"
+  }
+}
+
+test "whoever joins, leaves or changes role, each key is listed with its maker" (seed: sim.Seed) {
+  set_time_limit(5m)
+  with_server(() => {
+    (ann, people) = (sign_up("ann"), [sign_up("bo"), sign_up("cy")])
+    teams = [new_team(ann), new_team(ann)]
+
+    // Each membership and key has the index of its team.
+    var members = Set<(Int, Text)>(), keys = List<(Int, Text, Text)>(), rng = random.new(seed)
+    for _ in 0..16 {
+      (at, person) = (rng.below(2), people[rng.below(2)])
+      (team, name) = (teams[at], person.name)
+      match rng.below(4) {
+        0 => {
+          expect give_role(ann, team, name, "owner") == 204
+          members.add((at, name))
+          keys.push((at, new_key(person, team).text_at("id"), name))
+        }
+        1 => {
+          expect give_role(ann, team, name, ["reader", "researcher"][rng.below(2)]) == 204
+          members.add((at, name))
+        }
+        else => {
+          remover = if rng.chance(0.5) { ann } else { person }
+          expect remover.delete("{team}/members/{name}").status()
+            == if members.has((at, name)) { 204 } else { 404 }
+          _ = members.swap_remove((at, name))
+        }
+      }
+
+      for index, listed in teams {
+        expect all_keys(ann, listed) == keys
+          .filter(key => key.0 == index)
+          .map(((_, id, maker)) => (id, maker, members.has((index, maker))))
+      }
+    }
   })
 }
