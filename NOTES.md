@@ -1,7 +1,7 @@
 # Notes
 
 ## Open questions about the spec
-- **Should a key end when its maker leaves?** Here it doesn't, so that training jobs go on. But someone who kept a key can still download every version after being removed, and the list of keys gives only its maker's id, and not their name.
+None.
 
 ## What must always hold
 1. The ranks in a version run from zero upward, with no gaps or repeats.

@@ -41,7 +41,8 @@ T stands for `/teams/:team`, and V for `T/vocabularies/:name`. A member is a `re
 | `PUT T/members/:name` | owner | `role`. Adds the account, or changes its role |
 | `DELETE T/members/:name` | owner, or that member | |
 | `POST T/keys` | owner | `label`, your `password`. Returns a script's `key`, only this once |
-| `GET T/keys`, `DELETE T/keys/:id` | owner | |
+| `GET T/keys` | owner | Each has its maker's account name in `made_by`, and `maker_in_team`, which is true if they're a member now, in any role |
+| `DELETE T/keys/:id` | owner | Revokes the key |
 | `POST T/vocabularies` | researcher | `name`, of up to 64 of `a-z 0-9 - _ .` |
 | `GET T/vocabularies`, `GET V` | reader | Each has its `latest_version` |
 | `POST V/proposals` | researcher | `merges`, [`note`] |
@@ -52,6 +53,8 @@ T stands for `/teams/:team`, and V for `T/vocabularies/:name`. A member is a `re
 | `GET V/versions`, `GET V/versions/:number` | reader or key | |
 | `GET V/versions/:number/merges.csv` | reader or key | The columns are `rank,left,right,token` |
 | `GET V/history` | reader | Each merge, with who added and who retracted it. It takes [`?token=`, `?added_in=`, `?retracted_in=`] |
+
+**After someone leaves a team, an owner should check `GET T/keys`.** A key works until it's revoked, so that running jobs go on. Whoever kept one can still download every version, so replace and revoke those whose `maker_in_team` is false.
 
 A list has `items`, and a `next` to send as `?after=`. An error has a code in `error`, and a `message`. A merge that doesn't fit gets 409 `unknown_input` or `duplicate_token`, whose `field` says which merge it is. A retraction gets 409 `no_such_merge`, `not_latest`, or `has_dependents` with the `dependents` and their ranks. To retry a proposal, a review or a retraction safely, send an `Idempotency-Key` header.
 

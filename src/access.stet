@@ -123,6 +123,18 @@ pub fn key_rights(owner: Owner) -> api_keys_sql.Rights {
 
 pub fn key_holder(owner: Owner) -> owned.Tenant { owner.team }
 
+pub data Maker is Row { id: Text, name: Text, is_in_team: Bool }
+
+// Returns the people who have these ids, whether or not they're still in the team.
+pub fn key_makers(owner: Owner, ids: [Text]) -> sql.Rows<Maker> {
+  """
+    select person.id, person.name, seat.who is not null as is_in_team
+    from {people(owner)} person
+    left join {Seats.readable(owner.team)} seat on seat.who = person.id
+    where person.id = any({ids})
+    """
+}
+
 // ## Vocabularies
 
 pub type Vocabularies {}

@@ -1,5 +1,6 @@
 // The keys that training scripts fetch versions with. A key belongs to the team, so a job goes on
 // working after whoever made its key has left.
+import format
 import json { Json }
 import server/account
 import server/api_keys_sql { Key }
@@ -11,7 +12,7 @@ import server/members
 import server/members_sql
 import server/owned
 import server/verbs { Verbs }
-import ./access { Owner }
+import ./access { Maker, Owner }
 import ./accounts { accounts }
 
 pub fn add_routes(edit router: http.Router<Text>) {
@@ -40,8 +41,19 @@ fn add_key(owner: Owner, request: Request, new: NewKey) -> http.Response {
   })
 }
 
-fn list_keys(owner: Owner, paging: owned.Wanted<100>) -> Page<Key> {
-  api_keys_sql.list(access.key_holder(owner), paging.page(), members_sql.account_of)
+data Listed is Json { key: format.Flat<Key>, made_by: Text, maker_in_team: Bool }
+
+fn list_keys(owner: Owner, paging: owned.Wanted<100>) -> Page<Listed> {
+  keys = api_keys_sql.list(access.key_holder(owner), paging.page(), members_sql.account_of)
+  ids = keys.items.map(key => key.creator)
+  makers = db.all<Maker>("select * from {access.key_makers(owner, ids)} maker")
+  items = keys.items.map(key => {
+    maker =
+      makers.first_where(each => each.id == key.creator) else panic("an account is never deleted")
+    Listed { key: format.Flat(key), made_by: maker.name, maker_in_team: maker.is_in_team }
+  })
+
+  Page { items, next: keys.next }
 }
 
 fn revoke_key(owner: Owner, edit tx: Tx, id: Str) {
