@@ -1,6 +1,6 @@
 # Shared Merge Table Ledger
 
-An HTTP service on Postgres, where teams propose, review and retract the merges of a tokenizer's vocabulary, and training jobs download numbered versions that never change. A token is a string of bytes, written in hex, and a merge joins a `left` and a `right` token. NOTES.md has the rules and the open questions.
+An HTTP service on Postgres, where teams propose, review and retract the merges of a tokenizer's vocabulary, and training jobs download numbered versions that never change. A token is a string of bytes, written in hex, and a merge joins a `left` and a `right` token. NOTES.md has the rules.
 
 ## Running it
 `stet build` writes tmp/main. It needs Postgres 14 or later, and makes its own tables.
@@ -61,7 +61,9 @@ A list has `items`, and a `next` to send as `?after=`. An error has a code in `e
 ## Limits
 A token has up to 1,024 bytes, a note 2,000 characters and a proposal 16 MiB of JSON, which has to arrive within two minutes. A version has up to 300,000 merges and 8 MiB of tokens, and merges that would take the latest one past either get 409 `over_quota`. Retracted merges don't count, and nothing limits how many a vocabulary has had. A vocabulary has up to 100 open proposals. A team has up to 1,000 vocabularies, and someone who still owns 100 teams that they made can't make another.
 
-Each publication loads the whole vocabulary, and the team's other writes wait for it, for up to five minutes. For a full vocabulary, a download took under a second and a small change about 5 s. Approving all of it at once took 40 s, retracting all of it 90 s, and the server used up to 900 MB.
+Each publication loads the latest version, and the team's other writes wait for it, for up to five minutes. For a full version, a download took under a second and a small change about 1 s. Approving all of it at once took 14 s, retracting all of it 22 s, and the server used up to 300 MB.
+
+A long past costs disk, but little time. With 1,000 merges left after 600,000 had been retracted, a small change or its download took 0.01 s. The database counts a vocabulary's versions at each publication, which took 0.5 s with 1,200,000 of them. An old version's download and a search of the history by token may pass over the past, which took about a second for 600,000 long merges.
 
 A server works on two writes at a time for each team and each person, and queues the rest, so a busy team leaves database connections for the others. All teams can still be held up if seven publish large changes at once, or if some 500 writes are waiting.
 
@@ -74,17 +76,17 @@ A server works on two writes at a time for each team and each person, and queues
 
 These stop at the ledger's calls. That a route passes in the merges or the token that you sent, and reports a refusal as it should, is only tested.
 
-**Of the rows that a publication hands over to be saved:**
+**Of the rows that a publication hands over to be saved,** together with all of the vocabulary's others, including the retracted ones that it didn't load:
 - They make exactly one new version, and leave the table of every earlier one as it was.
 - No merge is dropped from the history or rewritten, and each one that's added or retracted names the new version. Whose names that version has is only tested.
 - Those rows load as the same ledger, and a token's hex reads back as the same bytes.
 
-These stop at the SQL. Writing the rows and reading them back is only tested.
+These stop at the SQL. Loading just the latest version's rows, writing the new ones and reading them back is only tested.
 
-**Of a download:** its body is the header, and then a line for each merge that was in force in the version that you asked for, in order, with ranks from zero and tokens in lowercase hex. That's proved to the byte, from the rows that the database returned to the route's response. That the query returns all of that vocabulary's rows and no others is only tested, and so are the headers and that a download isn't refused.
+**Of a download:** its body is the header, and then a line for each merge that was in force in the version that you asked for, in order, with ranks from zero and tokens in lowercase hex. That's proved to the byte, from the rows that the database returned to the route's response. That the query returns all of that version's rows, and none of another vocabulary's, is only tested, and so are the headers and that a download isn't refused.
 
 ## What's checked at run time
-- A ledger's rules are checked as it's loaded for a change, and again as it's saved.
+- A ledger's rules are checked as it's loaded for a change. Once it's saved, the new version's rows are read back, compared and checked again before the commit.
 - Each download checks that its rows came in order of position, that the table has as many merges as when it was published, and that it keeps the rules on inputs and duplicates. If not, it gets a 500 and no file. The checks on order and on the rules are proved to pass just when they should, and to come before every file.
 - The database refuses to change or delete a published version or its merges. It also keeps versions numbered from 1 with no gaps, checks each new one's counts against its merges, and has a version for a proposal just when that's approved. That holds whichever program asks, unless that one drops or disables the rules.
 
@@ -92,6 +94,7 @@ These stop at the SQL. Writing the rows and reading them back is only tested.
 The SQL, the other HTTP routes, the names in the history, roles and keys, keeping teams apart, the other quotas, and what happens when people act at once or the server fails partway.
 - src/model.tests draws proposals, reviews, retractions, repeats and restarts, and sends them through the routes and Postgres. It compares each reply with a plain model, and after each publication every download so far and the history.
 - src/access.tests tries every route as another team, as each role and as someone who has left, and searches for requests that break one of the database's rules or get a 500. For a vocabulary's routes, it also tests that no status or body tells an outsider what exists, or tells a key about an open proposal.
-- test/quotas.py reaches the quotas of merges and bytes on the built server, also with two proposals that only fit apart. Scenes race for the last team, vocabulary and open proposal.
+- test/quotas.py reaches the quotas of merges and bytes on the built server, also with two proposals that only fit apart, and makes room by retracting. src/upgrade.tests starts on an older build's full vocabulary. Scenes race for the last team, vocabulary and open proposal.
+- src/script_keys.tests draws keys, roles and departures in two teams, and checks whose each listed key is.
 - src/turns.tests piles writes up behind a 90 s publication. They all have to succeed, and other teams have to be answered at once.
-- test/real_size.py takes 50,000 merges through the built server, and test/many_versions.py checks that a merge costs no more after many versions. slow/largest.py, which the gate doesn't run, fills vocabularies to their limits.
+- test/real_size.py takes 50,000 merges through the built server, test/many_versions.py checks that a merge costs no more after many versions, and test/past_is_not_read.py that changes and recent downloads don't read merges that were retracted earlier. The gate doesn't run slow/largest.py, which fills vocabularies to their limits, or slow/long_past.py, which uses one after 600,000 retractions.

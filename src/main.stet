@@ -30,7 +30,7 @@ fn add_routes(edit router: http.Router<Text>) {
   vocabularies.add_routes(edit router)
   history.add_routes(edit router)
 
-  // These may load a whole vocabulary, and write all of it (see slow/largest.py).
+  // These may load a whole version, and write all of it (see slow/largest.py).
   router.with(http.Options { time_limit, cpu: 30s, memory: 1 << 30 }, group => {
     proposals.add_routes(edit group)
     retractions.add_routes(edit group)

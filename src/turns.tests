@@ -27,7 +27,7 @@ fn stall_large_vocabularies(time: Duration) {
   }
 }
 
-// Approves a proposal of a "large" vocabulary, which takes 90 s, as the largest publication does.
+// Approves a proposal of a "large" vocabulary, which takes 90 s, longer than any real one does.
 // Runs `meanwhile` once that has begun.
 fn while_approving(client: TestClient, proposal: Str, meanwhile: concurrent fn()) {
   _ = tasks.all(
