@@ -5,8 +5,8 @@ part proofs/ledger
 
 import sql { Row }
 import ./merges {
-  Fault, Merge, Ranked, bytes_made_by, dependents_of, depends_on, first_fault, is_built_from,
-  is_sound, makes, sound_without, tokens_built_from, without,
+  Fault, Merge, Ranked, bytes_made_by, dependents_of, depends_on, first_fault, first_unmade,
+  is_built_from, is_dependent, is_sound, makes, sound_without, tokens_built_from, without,
 }
 import ./tokens { Token }
 
@@ -111,24 +111,31 @@ pub fn Ledger.add(edit self, added: [Merge]) {
   @latest = version
 }
 
-pub type Refusal = not_in_table | has_dependents(List<Ranked>)
+// `not_in_table` has the index of the first token that no merge makes.
+pub type Refusal = not_in_table(Size) | has_dependents(List<Ranked>)
 
-// Returns why the merge that makes `token` can't be retracted, if it can't.
-pub fn Ledger.refusal_to_retract(self, token: Token, with_dependents: Bool) -> Refusal? {
-  spec dependents = @current().filter(merge => depends_on(@current(), merge, token.bytes))
-  claim (result is some(:not_in_table)) == not makes(@current(), token.bytes)
-  claim (result is none)
-    == (makes(@current(), token.bytes) and (with_dependents or dependents.is_empty()))
+// Returns why the merges that make the named tokens can't be retracted, if they can't.
+pub fn Ledger.refusal_to_retract(self, named: [Token], with_dependents: Bool) -> Refusal? {
+  spec dependents = @current().filter(merge => is_dependent(@current(), merge, named))
+  spec are_made = every token in named { makes(@current(), token.bytes) }
+  claim (result is some(:not_in_table(_))) == not are_made
+  claim (result is none) == (are_made and (with_dependents or dependents.is_empty()))
+  claim if result is some(:not_in_table(at)) {
+    at < named.size
+      and not makes(@current(), named[at].bytes)
+      and every token in named[..at] { makes(@current(), token.bytes) }
+  }
+
   claim if result is some(:has_dependents(listed)) {
     listed.map(each => each.merge) == dependents
       and every each in listed { @current().get(each.rank) == some(each.merge) }
   }
 
   current = table_at(@entries, @latest)
-  if not current.any(merge => merge.token() == token) { return :not_in_table }
+  if first_unmade(current, named) is some(at) { return :not_in_table(at) }
   if with_dependents { return none }
 
-  listed = dependents_of(current, token)
+  listed = dependents_of(current, named)
   if listed.is_empty() { none } else { :has_dependents(listed) }
 }
 
@@ -150,10 +157,10 @@ pub fn Ledger.retract(edit self, token: Token, with_dependents: Bool) {
     every merge in was { bytes_made_by(merge) == token.bytes or @current().has(merge) }
   }
 
-  if @refusal_to_retract(token, with_dependents) is some(refusal) { fail refusal }
+  if @refusal_to_retract([token], with_dependents) is some(refusal) { fail refusal }
 
   version = @latest + 1
-  lost = tokens_built_from(table_at(@entries, @latest), token)
+  lost = tokens_built_from(table_at(@entries, @latest), [token])
   marked = @entries.map(entry => {
     is_lost = entry.is_in(@latest) and lost.has(entry.merge.token().bytes)
     Entry { ..entry, retracted_in: if is_lost { version } else { entry.retracted_in } }

@@ -1,4 +1,4 @@
-import ./merges { merges_of, token_of }
+import ./merges { merges_of, token_of, tokens_of }
 
 test "each addition makes a version, and leaves the earlier ones" {
   var ledger = Ledger {}
@@ -52,7 +52,13 @@ test "dependents are listed, unless they're to go too" {
 test "a base byte can't be retracted, and nor can a merge that has gone" {
   var ledger = ledger_of("t+h i+n")
   ledger.retract(token_of("in"), false)
-  expect ledger.retract(token_of(each("t", "in", "xy")), true) fails :not_in_table
+  expect ledger.retract(token_of(each("t", "in", "xy")), true) fails :not_in_table(0)
+}
+
+test "of several tokens, the first that no merge makes is refused, ahead of any dependents" {
+  ledger = ledger_of("t+h th+e")
+  expect ledger.refusal_to_retract(tokens_of("th th zz t"), false) is some(:not_in_table(2))
+  expect ledger.refusal_to_retract(tokens_of("the th the"), false) is none
 }
 
 test "a retracted token can be made again in another way" {

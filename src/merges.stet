@@ -103,24 +103,59 @@ pub spec fn without(merges: [Merge], piece: [u8]) -> [Merge] {
   merges.filter(merge => not is_built_from(merges, bytes_made_by(merge), piece))
 }
 
-// Returns the bytes of `piece`, and of each token that's built from it.
-pub fn tokens_built_from(merges: [Merge], piece: Token) -> Set<List<u8>> {
-  proved require is_sound(merges)
-  claim every merge in merges {
-    result.has(bytes_made_by(merge)) == is_built_from(merges, bytes_made_by(merge), piece.bytes)
+pub spec fn is_among(token: [u8], pieces: [Token]) -> Bool {
+  any piece in pieces { piece.bytes == token }
+}
+
+pub spec fn is_built_from_any(merges: [Merge], token: [u8], pieces: [Token]) -> Bool {
+  any piece in pieces { is_built_from(merges, token, piece.bytes) }
+}
+
+// Whether `merge` makes none of the pieces, but depends on one of them.
+pub spec fn is_dependent(merges: [Merge], merge: Merge, pieces: [Token]) -> Bool {
+  not is_among(bytes_made_by(merge), pieces)
+    and any piece in pieces { depends_on(merges, merge, piece.bytes) }
+}
+
+fn bytes_of(pieces: [Token]) -> Set<List<u8>> {
+  claim every bytes: List<u8> { result.has(bytes) == is_among(bytes, pieces) }
+
+  var all = Set<List<u8>>()
+  for piece in pieces { all.add(piece.bytes) }
+  all
+}
+
+// Returns the index of the first piece that no merge makes.
+pub fn first_unmade(merges: [Merge], pieces: [Token]) -> Size? {
+  claim (result is none) == every piece in pieces { makes(merges, piece.bytes) }
+  claim if result is some(at) {
+    at < pieces.size
+      and not makes(merges, pieces[at].bytes)
+      and every piece in pieces[..at] { makes(merges, piece.bytes) }
   }
 
-  var built = Set<List<u8>>()
-  built.add(piece.bytes)
+  var unmade = bytes_of(pieces)
+  for merge in merges { _ = unmade.swap_remove(merge.token().bytes) }
+  pieces.find_where(piece => unmade.has(piece.bytes))
+}
+
+// Returns the bytes of the pieces, and of each token that's built from one of them.
+pub fn tokens_built_from(merges: [Merge], pieces: [Token]) -> Set<List<u8>> {
+  proved require is_sound(merges)
+  claim every merge in merges {
+    result.has(bytes_made_by(merge)) == is_built_from_any(merges, bytes_made_by(merge), pieces)
+  }
+
+  var built = bytes_of(pieces)
   for rank, merge in merges {
     invariant every bytes: List<u8> {
       built.has(bytes)
-        == (bytes == piece.bytes
-          or (makes(merges[..rank], bytes) and is_built_from(merges, bytes, piece.bytes)))
+        == (is_among(bytes, pieces)
+          or (makes(merges[..rank], bytes) and is_built_from_any(merges, bytes, pieces)))
     }
 
     // Inputs have lower ranks, so one pass in order of rank finds them all.
-    proof built_from_inputs(merges, rank, piece.bytes)
+    proof built_from_any_inputs(merges, rank, pieces)
     if built.has(merge.left.bytes) or built.has(merge.right.bytes) {
       built.add(merge.token().bytes)
     }
@@ -131,18 +166,20 @@ pub fn tokens_built_from(merges: [Merge], piece: Token) -> Set<List<u8>> {
 
 pub data Ranked { rank: Size, merge: Merge }
 
-// Returns the merges that depend on `piece`, directly or through others, in order of rank.
-pub fn dependents_of(merges: [Merge], piece: Token) -> List<Ranked> {
+// Returns the other merges that depend on the pieces, directly or through others, in order of rank.
+pub fn dependents_of(merges: [Merge], pieces: [Token]) -> List<Ranked> {
   proved require is_sound(merges)
   claim result.map(each => each.merge)
-    == merges.filter(merge => depends_on(merges, merge, piece.bytes))
+    == merges.filter(merge => is_dependent(merges, merge, pieces))
   claim every each in result { merges.get(each.rank) == some(each.merge) }
 
-  built = tokens_built_from(merges, piece)
+  (named, built) = (bytes_of(pieces), tokens_built_from(merges, pieces))
   var dependents = List<Ranked>()
   for rank, merge in merges {
     token = merge.token()
-    if token != piece and built.has(token.bytes) { dependents.push(Ranked { rank, merge }) }
+    if built.has(token.bytes) and not named.has(token.bytes) {
+      dependents.push(Ranked { rank, merge })
+    }
   }
 
   dependents

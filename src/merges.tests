@@ -1,5 +1,7 @@
 pub fn token_of(text: Str) -> Token { Token { bytes: copy text.bytes } }
 
+pub fn tokens_of(text: Str) -> List<Token> { text.words().map(word => token_of(word)) }
+
 // Reads merges that are written in plain letters, as in "t+h th+e".
 pub fn merges_of(text: Str) -> List<Merge> {
   text.words().map(word => {
@@ -25,8 +27,8 @@ test fault_in {
   "t+h t+h x+yz"      => "duplicate_token th at 1"
 }
 
-fn dependents_in(text: Str, token: Str) -> List<Int> {
-  dependents_of(merges_of(text), token_of(token)).map(dependent => Int(dependent.rank))
+fn dependents_in(text: Str, tokens: Str) -> List<Int> {
+  dependents_of(merges_of(text), tokens_of(tokens)).map(dependent => Int(dependent.rank))
 }
 
 test dependents_in {
@@ -35,4 +37,7 @@ test dependents_in {
   "t+h th+e the+n then+then", "th" => [1, 2, 3]
   "t+h th+e the+n", "the"          => [2]
   "t+h h+e t+he", "th"             => []  // "the" begins with "th", but isn't made from it.
+  "t+h th+e the+n", "then th"      => [1]
+  "t+h i+n th+in in+g", "in th in" => [2, 3]
+  "t+h th+e", ""                   => []
 }

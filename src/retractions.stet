@@ -65,7 +65,7 @@ fn retract(researcher: Researcher, edit tx: Tx, name: Name, wanted: Retraction) 
     ledger.retract(wanted.token, wanted.with_dependents)
   }) catch Refusal(refusal) {
     match refusal {
-      :not_in_table => fail error.conflict(
+      :not_in_table(_) => fail error.conflict(
         "no merge in the latest version makes that token",
         code: "no_such_merge",
       )

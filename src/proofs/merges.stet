@@ -11,6 +11,15 @@ proof fn built_from_inputs(merges: [Merge], rank: Int, piece: [u8]) {
       or is_built_from(merges, merges[rank].right.bytes, piece))
 }
 
+proof fn built_from_any_inputs(merges: [Merge], rank: Int, pieces: [Token]) {
+  require is_sound(merges), 0 <= rank < merges.size
+
+  claim is_built_from_any(merges, bytes_made_by(merges[rank]), pieces)
+    == (is_among(bytes_made_by(merges[rank]), pieces)
+      or is_built_from_any(merges, merges[rank].left.bytes, pieces)
+      or is_built_from_any(merges, merges[rank].right.bytes, pieces))
+}
+
 // The spec's rule in its own words, which `is_sound` has to imply.
 pub proof fn no_token_is_made_twice(merges: [Merge]) {
   require is_sound(merges)
