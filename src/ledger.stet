@@ -5,8 +5,9 @@ part proofs/ledger
 
 import sql { Row }
 import ./merges {
-  Fault, Merge, Ranked, bytes_made_by, dependents_of, depends_on, first_fault, first_unmade,
-  is_built_from, is_dependent, is_sound, makes, sound_without, tokens_built_from, without,
+  Fault, Merge, Ranked, all_but, bytes_made_by, dependents_of, depends_on, first_fault,
+  first_unmade, is_built_from, is_dependent, is_sound, makes, sound_without, tokens_built_from,
+  without,
 }
 import ./tokens { Token }
 
@@ -84,30 +85,41 @@ pub fn Ledger.merge_count(self) -> Int {
   @entries.count(entry => entry.is_in(@latest))
 }
 
-// Returns what would be wrong with the latest table, if these merges took its next ranks.
-pub fn Ledger.fault_with(self, added: [Merge]) -> Fault? {
-  claim (result is none) == is_sound(@current() + added)
+// Returns the table that the next version would have, with `added` in place of `retracted`.
+pub fn Ledger.table_after(self, retracted: [Merge], added: [Merge]) -> List<Merge> {
+  claim result == all_but(@current(), retracted) + added
 
+  gone = Set.of(retracted)
   var table = table_at(@entries, @latest)
+  table.retain(merge => not gone.has(merge))
   table.extend(added)
-  first_fault(table)
+  table
 }
 
-// Publishes a version in which these merges take the next ranks, or fails with a Fault.
-pub fn Ledger.add(edit self, added: [Merge]) {
-  claim succeeds == is_sound((old self).current() + added)
-  claim if succeeds {
-    @latest == old @latest + 1 and @current() == (old self).current() + added
-  }
+// Returns what would be wrong with that table.
+pub fn Ledger.fault_with(self, retracted: [Merge], added: [Merge]) -> Fault? {
+  claim (result is none) == is_sound(all_but(@current(), retracted) + added)
 
+  first_fault(@table_after(retracted, added))
+}
+
+// Publishes a version in which the retracted merges are gone, the rest keep their order and the
+// added ones take the next ranks, or fails with a Fault.
+pub fn Ledger.replace(edit self, retracted: [Merge], added: [Merge]) {
+  spec wanted = all_but((old self).current(), retracted) + added
+  claim succeeds == is_sound(wanted)
+  claim if succeeds { @latest == old @latest + 1 and @current() == wanted }
   claim if fails { identical(self, old self) }
 
-  if @fault_with(added) is some(fault) { fail fault }
+  if @fault_with(retracted, added) is some(fault) { fail fault }
 
   version = @latest + 1
-  new_entries = added.map(merge => Entry { merge, added_in: version })
-  proof appending(@entries, @latest, added, new_entries)
-  @entries.append(new_entries)
+  gone = Set.of(retracted)
+  for edit entry in @entries {
+    if entry.is_in(@latest) and gone.has(entry.merge) { entry.retracted_in = version }
+  }
+
+  @entries.append(added.map(merge => Entry { merge, added_in: version }))
   @latest = version
 }
 

@@ -2,8 +2,8 @@ import ./merges { merges_of, token_of, tokens_of }
 
 test "each addition makes a version, and leaves the earlier ones" {
   var ledger = Ledger {}
-  ledger.add(merges_of("t+h"))
-  ledger.add(merges_of("th+e i+n"))
+  ledger.replace([], merges_of("t+h"))
+  ledger.replace([], merges_of("th+e i+n"))
   expect ledger.latest == 2
   expect table_at(ledger.entries, 1) == merges_of("t+h")
   expect table_at(ledger.entries, 2) == merges_of("t+h th+e i+n")
@@ -11,8 +11,13 @@ test "each addition makes a version, and leaves the earlier ones" {
 
 test "one bad merge keeps out all that came with it" {
   var ledger = Ledger {}
-  ledger.add(merges_of("t+h"))
-  expect ledger.add(merges_of("i+n t+h")) fails Fault { rank: 2, problem: :duplicate_token, .. }
+  ledger.replace([], merges_of("t+h"))
+  expect ledger.replace([], merges_of("i+n t+h")) fails Fault {
+    rank: 2,
+    problem: :duplicate_token,
+    ..,
+  }
+
   expect ledger.latest == 1 and ledger.entries.size == 1
 }
 
@@ -28,7 +33,7 @@ test "entries that break a rule don't make a ledger" {
 
 fn ledger_of(text: Str) -> Ledger {
   var ledger = Ledger {}
-  ledger.add(merges_of(text))
+  ledger.replace([], merges_of(text))
   ledger
 }
 
@@ -64,10 +69,30 @@ test "of several tokens, the first that no merge makes is refused, ahead of any 
 test "a retracted token can be made again in another way" {
   var ledger = ledger_of("t+h h+e th+e")
   ledger.retract(token_of("the"), false)
-  ledger.add(merges_of("t+he"))
+  ledger.replace([], merges_of("t+he"))
   ledger.retract(token_of("th"), false)
   expect table_at(ledger.entries, 4) == merges_of("h+e t+he")
   expect ledger.entries.map(entry => entry.retracted_in else 0) == [4, 0, 2, 0]
+}
+
+test "one version can take merges out, and make one of their tokens again at the end" {
+  var ledger = ledger_of("t+h th+e i+n")
+  again = each("th+e", "h+e t+he")
+  ledger.replace(merges_of("th+e"), merges_of(again))
+  expect ledger.latest == 2
+  expect table_at(ledger.entries, 2) == merges_of("t+h i+n {again}")
+  expect table_at(ledger.entries, 1) == merges_of("t+h th+e i+n")
+}
+
+test "a replacement is judged against what it leaves, and takes nothing out if it's refused" {
+  var ledger = ledger_of("a+n t+h")
+  expect ledger.replace(merges_of("a+n"), merges_of("an+d")) fails Fault {
+    rank: 1,
+    problem: :unknown_input,
+    ..,
+  }
+
+  expect ledger.latest == 1 and ledger.entries.all(entry => entry.retracted_in is none)
 }
 
 // ## A plain model
@@ -109,7 +134,7 @@ test "a ledger agrees with a copy of each version" (steps: List<Step>) {
         tried.push_unique(left + right)
         next.push((left, right))
         is_allowed = breaks_no_rule(next)
-        ledger.add(merges_of("{left}+{right}")) catch _ { is_done = false }
+        ledger.replace([], merges_of("{left}+{right}")) catch _ { is_done = false }
       }
       :retract(pick, with_dependents) => {
         token = tried[pick % tried.size]

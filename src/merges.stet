@@ -45,6 +45,13 @@ pub spec fn is_sound(merges: [Merge]) -> Bool {
   every rank in 0..merges.size { may_follow(merges[..rank], merges[rank]) }
 }
 
+// What's left of a table, in the same order, when some merges have been taken out.
+pub spec fn all_but(merges: [Merge], retracted: [Merge]) -> [Merge] {
+  claim if retracted.is_empty() { result == merges }
+
+  merges.filter(merge => not retracted.has(merge))
+}
+
 // ## Checking a table
 
 pub type Problem = unknown_input | duplicate_token

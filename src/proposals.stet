@@ -50,8 +50,8 @@ fn propose(researcher: Researcher, edit tx: Tx, name: Name, new: NewProposal) ->
 
   // This is checked again at approval, since other versions may be published before then.
   ledger = publishing.load(edit tx, researcher, name)
-  publishing.require_room(ledger, new.merges)
-  if ledger.fault_with(new.merges) is some(fault) { fail refusal(fault, ledger, new.merges) }
+  publishing.require_room(ledger, [], new.merges)
+  if ledger.fault_with([], new.merges) is some(fault) { fail refusal(fault, ledger, new.merges) }
 
   earlier = access.proposals(researcher).where("vocabulary = {name}")
   open_count =
@@ -146,8 +146,8 @@ fn approve(
   }
 
   Created(publishing.publish(edit tx, researcher, name, credit, ledger => {
-    publishing.require_room(ledger, added)
-    ledger.add(added) catch Fault(fault) { fail refusal(fault, ledger, added) }
+    publishing.require_room(ledger, [], added)
+    ledger.replace([], added) catch Fault(fault) { fail refusal(fault, ledger, added) }
   }))
 }
 

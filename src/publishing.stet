@@ -6,8 +6,8 @@ import json { Json }
 import sql { Row }
 import server/db { Tx }
 import ./access { InTeam, Researcher }
-import ./ledger { Entry, Ledger, is_in_force, table_at, table_of }
-import ./merges { Merge, bytes_made_by, is_sound }
+import ./ledger { Entry, Ledger, is_in_force, table_of }
+import ./merges { Merge, all_but, bytes_made_by, is_sound }
 import ./vocabularies
 
 // ## The rows of a ledger
@@ -196,11 +196,10 @@ spec fn is_within_quotas(table: [Merge]) -> Bool {
   table.size <= 300_000 and table.sum(merge => bytes_made_by(merge).size) <= 8 << 20
 }
 
-pub fn require_room(ledger: Ledger, added: [Merge]) {
-  claim succeeds == is_within_quotas(ledger.current() + added)
+pub fn require_room(ledger: Ledger, retracted: [Merge], added: [Merge]) {
+  claim succeeds == is_within_quotas(all_but(ledger.current(), retracted) + added)
 
-  var table = table_at(ledger.entries, ledger.latest)
-  table.extend(added)
+  table = ledger.table_after(retracted, added)
   if table.size > max_merges or table.sum(merge => merge.token().bytes.size) > max_token_bytes {
     fail error.conflict("the vocabulary has no room for those merges", code: "over_quota")
   }

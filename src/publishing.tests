@@ -12,16 +12,27 @@ fn copies(count: Size, text: Str) -> List<Merge> { List.filled(count, merges_of(
 
 test "only the latest version's merges count toward the quota of merges" {
   var ledger = empty_ledger()
-  ledger.add(merges_of("t+h i+n"))
+  ledger.replace([], merges_of("t+h i+n"))
   ledger.retract(token_of("th"), false)
-  expect require_room(ledger, copies(299_999, "a+b")) succeeds
-  expect require_room(ledger, copies(300_000, "a+b")) fails error.Error { status: 409, .. }
+  expect require_room(ledger, [], copies(299_999, "a+b")) succeeds
+  expect require_room(ledger, [], copies(300_000, "a+b")) fails error.Error { status: 409, .. }
+}
+
+test "a replacement has the room of the merges that it takes out" {
+  var ledger = empty_ledger()
+  ledger.replace([], merges_of("t+h i+n"))
+  gone = merges_of("t+h")
+  expect require_room(ledger, gone, copies(299_999, "a+b")) succeeds
+  expect require_room(ledger, gone, copies(300_000, "a+b")) fails error.Error { status: 409, .. }
 }
 
 test "a vocabulary's tokens may come to 8 MiB" {
   full = copies(8_192, "{"a".repeat(1_023)}+a")
-  expect require_room(empty_ledger(), full) succeeds
-  expect require_room(empty_ledger(), full + merges_of("a+b")) fails error.Error { status: 409, .. }
+  expect require_room(empty_ledger(), [], full) succeeds
+  expect require_room(empty_ledger(), [], full + merges_of("a+b")) fails error.Error {
+    status: 409,
+    ..,
+  }
 }
 
 test "a publication keeps its rows' positions, and puts new ones after any that were retracted" {
@@ -31,7 +42,7 @@ test "a publication keeps its rows' positions, and puts new ones after any that 
   retraction = stored.publish(ledger => ledger.retract(token_of("the"), false))
   expect retraction.retracted.map(row => row.position) == [7] and retraction.added.is_empty()
 
-  addition = stored.publish(ledger => ledger.add([on]))
+  addition = stored.publish(ledger => ledger.replace([], [on]))
   expect addition.added == [placed(9, on, 7)] and addition.retracted.is_empty()
   expect stored
     == Stored { latest: 7, rows: [placed(2, th, 1), placed(9, on, 7)], next_position: 10 }
