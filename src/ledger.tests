@@ -31,7 +31,7 @@ test "entries that break a rule don't make a ledger" {
   expect Ledger.of(1, [Entry { merge: th, added_in: 1, retracted_in: 2 }]) is none
 }
 
-fn ledger_of(text: Str) -> Ledger {
+pub fn ledger_of(text: Str) -> Ledger {
   var ledger = Ledger {}
   ledger.replace([], merges_of(text))
   ledger

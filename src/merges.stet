@@ -124,7 +124,7 @@ pub spec fn is_dependent(merges: [Merge], merge: Merge, pieces: [Token]) -> Bool
     and any piece in pieces { depends_on(merges, merge, piece.bytes) }
 }
 
-fn bytes_of(pieces: [Token]) -> Set<List<u8>> {
+pub fn bytes_of(pieces: [Token]) -> Set<List<u8>> {
   claim every bytes: List<u8> { result.has(bytes) == is_among(bytes, pieces) }
 
   var all = Set<List<u8>>()
