@@ -158,7 +158,7 @@ pub type Proposals {}
 Proposals is tables.OfTenant {
   name = "proposal"
   tenant_column = "team"
-  fixed = ["vocabulary", "number", "merges", "proposed_by"]
+  fixed = ["vocabulary", "number", "merges", "retracts", "based_on", "proposed_by"]
   may_cross = ["proposed_by", "reviewed_by"]  // They name accounts, which belong to no team.
 }
 

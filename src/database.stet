@@ -198,5 +198,16 @@ pub Migrations is db.Schema {
         on merge (vocabulary, team, retracted_in) where retracted_in is not null
         """,
     ),
+
+    // The defaults are those of a proposal that retracts nothing.
+    db.step(
+      "add_proposal_retracts",
+      """
+        alter table proposal
+          add column retracts text not null default '[]',
+          add column retract_count bigint not null default 0,
+          add column based_on bigint
+        """,
+    ),
   ]
 }

@@ -1,4 +1,4 @@
-// A proposal is a list of merges that waits for a review.
+// A proposal has merges to retract and merges to add, and waits for a review.
 import error
 import format
 import json { Json }
@@ -9,10 +9,12 @@ import server/owned
 import server/row
 import server/verbs { Verbs }
 import ./access { InTeam, Reader, Researcher }
-import ./ledger { Ledger }
-import ./merges { Fault, Merge }
-import ./publishing { Credit, Published }
-import ./tokens
+import ./ledger { Ledger, Refusal }
+import ./merges { Fault, Merge, all_but, is_sound }
+import ./pruning { Pruned, has_gone_stale }
+import ./publishing { Credit, Published, is_within_quotas }
+import ./retractions { HasDependents, Outcome }
+import ./tokens { Token }
 import ./vocabularies { Name, Note }
 
 pub fn add_routes(edit router: http.Router<Text>) {
@@ -36,11 +38,20 @@ Status is Row
 
 // ## Proposing
 
-type SomeMerges = List<Merge> where not it.is_empty(), "can't be empty"
-data NewProposal is Json { merges: SomeMerges, note: Note = "" }
+data NewProposal is Json {
+  merges: List<Merge> = [],
+  retract: List<Token> = [],
+  with_dependents: Bool = false,
+  note: Note = "",
+}
+
 data Proposed is Json, Row { number: Int, status: Status }
 
-fn propose(researcher: Researcher, edit tx: Tx, name: Name, new: NewProposal) -> Created<Proposed> {
+fn propose(researcher: Researcher, edit tx: Tx, name: Name, new: NewProposal) -> Outcome<Proposed> {
+  if new.merges.is_empty() and new.retract.is_empty() {
+    fail error.with_field(error.bad_request("can't be empty, unless retract has a token"), "merges")
+  }
+
   if new.merges.find_where(merge => merge.token().bytes.size > tokens.max_bytes) is some(at) {
     fail error.with_field(
       error.bad_request("makes a token of over 1024 bytes", code: "token_too_long"),
@@ -48,10 +59,20 @@ fn propose(researcher: Researcher, edit tx: Tx, name: Name, new: NewProposal) ->
     )
   }
 
-  // This is checked again at approval, since other versions may be published before then.
   ledger = publishing.load(edit tx, researcher, name)
-  publishing.require_room(ledger, [], new.merges)
-  if ledger.fault_with([], new.merges) is some(fault) { fail refusal(fault, ledger, new.merges) }
+  retracts = pruning.plan(ledger, new.retract, new.with_dependents) catch Refusal(refused) {
+    match refused {
+      :not_in_table(at) => fail error.with_field(retractions.no_such_merge(), "retract[{at}]")
+      :has_dependents(listed) => return :refused(HasDependents.of(ledger.latest, listed))
+    }
+  }
+
+  // This is checked again at approval, since other versions may be published before then.
+  retracted = retracts.map(each => each.merge)
+  publishing.require_room(ledger, retracted, new.merges)
+  if ledger.fault_with(retracted, new.merges) is some(fault) {
+    fail refusal(fault, ledger.merge_count() - retracted.size, new.merges)
+  }
 
   earlier = access.proposals(researcher).where("vocabulary = {name}")
   open_count =
@@ -61,21 +82,29 @@ fn propose(researcher: Researcher, edit tx: Tx, name: Name, new: NewProposal) ->
   }
 
   number = row.required(tx.one<Int>("select coalesce(max(number), 0) + 1 from {earlier}"))
+  based_on: Int? = if retracts.is_empty() { none } else { ledger.latest }
   tx.execute("""
     insert into {access.writable_proposals(researcher)}
-      (vocabulary, number, merges, merge_count, note, proposed_by, status)
-    values ({name}, {number}, {json.AsText(new.merges)}, {new.merges.size}, {new.note},
+      (vocabulary, number, merges, merge_count, retracts, retract_count, based_on, note,
+        proposed_by, status)
+    values ({name}, {number}, {json.AsText(new.merges)}, {new.merges.size},
+      {json.AsText(retracts)}, {retracts.size}, {based_on}, {new.note},
       {researcher.caller.id}, {Status.open})
     """)
-  Created(Proposed { number, status: :open })
+  :created(Proposed { number, status: :open })
 }
 
 // ## Reading
+
+// A `based_on` that's none is sent as null, where the summary's other such fields are left out.
+data Retracting is Row { retract_count: Int, based_on: Int? }
+Retracting is Json { writes_null = true }
 
 data Summary is Json, Row {
   number: Int,
   status: Status,
   merge_count: Int,
+  retracting: format.Flat<Retracting>,
   note: Text,
   proposed_by: Text,
   proposed_at: Moment,
@@ -86,7 +115,8 @@ data Summary is Json, Row {
 
 fn summaries(reader: Reader, name: Name) -> sql.Rows<Summary> {
   """
-    select number, status, merge_count, note, proposer.name as proposed_by, proposed_at,
+    select number, status, merge_count, retract_count, based_on, note,
+      proposer.name as proposed_by, proposed_at,
       reviewer.name as reviewed_by, reviewed_at, review_note
     from {access.proposals(reader)}
     join {access.people(reader)} proposer on proposer.id = proposal.proposed_by
@@ -110,25 +140,53 @@ fn list_proposals(
   tx.page<Summary>(rows, "number", paging.page())
 }
 
-data Proposal is Json { summary: format.Flat<Summary>, merges: List<Merge> }
+data Retract is Json { rank: Int, left: Token, right: Token, token: Token, named: Bool }
+
+fn Retract.of(pruned: Pruned) -> Retract {
+  Retract {
+    rank: pruned.rank,
+    left: pruned.merge.left,
+    right: pruned.merge.right,
+    token: pruned.merge.token(),
+    named: pruned.is_named,
+  }
+}
+
+data Proposal is Json {
+  summary: format.Flat<Summary>,
+  merges: List<Merge>,
+  retracts: List<Retract>,
+}
 
 fn show_proposal(reader: Reader, edit tx: Tx, name: Name, number: Int) -> Proposal {
   summary = error.found(
     tx.one<Summary>("select * from {summaries(reader, name)} proposal where number = {number}")
   )
-  Proposal { summary: format.Flat(summary), merges: merges_in(edit tx, reader, name, number) }
+  Contents { merges, retracts, .. } = contents_of(edit tx, reader, name, number)
+  Proposal {
+    summary: format.Flat(summary),
+    merges: merges.value,
+    retracts: retracts.value.map(Retract.of),
+  }
 }
 
-fn merges_in<least>(edit tx: Tx, member: InTeam<least>, name: Name, number: Int) -> List<Merge> {
+// What a reviewer is shown, and an approval carries out.
+data Contents is Row {
+  merges: json.AsText<List<Merge>>,
+  retracts: json.AsText<List<Pruned>>,
+  based_on: Int?,
+}
+
+fn contents_of<least>(edit tx: Tx, member: InTeam<least>, name: Name, number: Int) -> Contents {
   proposal = access.proposals(member).where("vocabulary = {name} and number = {number}")
-  row.required(tx.one<json.AsText<List<Merge>>>("select merges from {proposal}")).value
+  row.required(tx.one<Contents>("select merges, retracts, based_on from {proposal}"))
 }
 
 // ## Reviewing
 
 data Review is Json { note: Note = "" }
 
-// Publishes the next version, in which the proposal's merges take the next ranks.
+// Publishes the next version, without the merges that the proposal retracts and with its new ones.
 fn approve(
   researcher: Researcher,
   edit tx: Tx,
@@ -137,7 +195,8 @@ fn approve(
   review: Review,
 ) -> Created<Published> {
   origin = close(edit tx, researcher, name, number, :approved, review)
-  added = merges_in(edit tx, researcher, name, number)
+  contents = contents_of(edit tx, researcher, name, number)
+  retracted = contents.retracts.value.map(each => each.merge)
   credit = Credit {
     author: origin.proposed_by,
     note: origin.note,
@@ -146,14 +205,45 @@ fn approve(
   }
 
   Created(publishing.publish(edit tx, researcher, name, credit, ledger => {
-    publishing.require_room(ledger, [], added)
-    ledger.replace([], added) catch Fault(fault) { fail refusal(fault, ledger, added) }
+    carry_out(edit ledger, contents.based_on, retracted, contents.merges.value)
   }))
 }
 
+fn carry_out(edit ledger: Ledger, based_on: Int?, retracted: [Merge], added: [Merge]) {
+  spec was = (old ledger).current()
+  spec wanted = all_but(was, retracted) + added
+  claim succeeds
+    == (not has_gone_stale(old ledger, based_on, retracted)
+      and is_within_quotas(wanted)
+      and is_sound(wanted))
+  claim if succeeds {
+    ledger.latest == (old ledger).latest + 1 and ledger.current() == wanted
+  }
+
+  claim if fails { identical(ledger, old ledger) }
+
+  // Each merge that the reviewer saw was there to take out, and none that stays needs the new ones.
+  // So remaking a token never changes what an older merge is built from.
+  claim if succeeds {
+    (every merge in retracted { was.has(merge) }) and is_sound(all_but(was, retracted))
+  }
+
+  if pruning.is_stale(ledger, based_on, retracted) {
+    fail error.conflict(
+      "a merge that it retracts has since been retracted or built on",
+      code: "stale",
+    )
+  }
+
+  publishing.require_room(ledger, retracted, added)
+  ledger.replace(retracted, added) catch Fault(fault) {
+    fail refusal(fault, ledger.merge_count() - retracted.size, added)
+  }
+}
+
 // The error's field says which of the proposal's merges is at fault.
-fn refusal(fault: Fault, ledger: Ledger, added: [Merge]) -> error.Error {
-  at = fault.rank - ledger.merge_count()
+fn refusal(fault: Fault, first_new_rank: Int, added: [Merge]) -> error.Error {
+  at = fault.rank - first_new_rank
   match fault.problem {
     :duplicate_token => error.with_field(
       error.conflict("makes a token that a lower rank makes", code: "duplicate_token"),

@@ -2,7 +2,9 @@ import tasks
 import server/scenarios { Reply, TestClient }
 import ./accounts { racers, sign_up }
 import ./main { with_server }
-import ./merges { merges_of }
+import ./merges { merges_of, tokens_of }
+import ./retractions { retraction }
+import ./script_keys { new_key, script_with }
 import ./teams { new_member, new_team }
 import ./versions { downloaded }
 import ./vocabularies { new_vocabulary }
@@ -186,5 +188,185 @@ test "whatever fails, an approval that's sent again under its key makes one whol
     expect ann.get(proposal).text_at("status") == "approved"
     expect ann.get("{vocabulary}/versions").int_at("items.size") == 1
     expect downloaded(ann, vocabulary, 1) == "t+h th+e"
+  })
+}
+
+// ## Proposals that retract
+
+// `named` has tokens in plain letters.
+pub fn try_pruning(
+  client: TestClient,
+  vocabulary: Str,
+  named: Str,
+  added: Str = "",
+  with_dependents: Bool = false,
+) -> Reply {
+  new = NewProposal { merges: merges_of(added), retract: tokens_of(named), with_dependents }
+  client.post("{vocabulary}/proposals", json.encode(new))
+}
+
+// Returns the new proposal's path.
+pub fn new_pruning(
+  client: TestClient,
+  vocabulary: Str,
+  named: Str,
+  added: Str = "",
+  with_dependents: Bool = false,
+) -> Text {
+  reply = try_pruning(client, vocabulary, named, added, with_dependents)
+  expect reply.status() == 201
+  "{vocabulary}/proposals/{reply.int_at("number")}"
+}
+
+const six = "t+h th+e i+n in+g a+n the+n"
+
+// The scene gets the owner, the team, and a vocabulary whose first version is `six`.
+fn with_six(scene: fn(TestClient, Str, Str)) {
+  with_server(() => {
+    ann = sign_up("ann")
+    team = new_team(ann)
+    vocabulary = new_vocabulary(ann, team)
+    _ = publish(ann, vocabulary, six)
+    scene(ann, team, vocabulary)
+  })
+}
+
+// Returns each merge's token and rank, with a star on those that weren't named.
+fn retracts_in(shown: Reply) -> Text {
+  json.decode<List<Retract>>(shown.json_at("retracts"))
+    .map(each => "{each.token.bytes.utf8_lossy()}@{each.rank}{if each.named { "" } else { "*" }}")
+    .join(" ")
+}
+
+fn is_refused(reply: Reply, code: Str) -> Bool {
+  reply.status() == 409 and reply.text_at("error") == code
+}
+
+test "a pruning and its replacements are shown for review, and published as one version" {
+  with_six((ann, team, vocabulary) => {
+    bob = new_member(ann, team, "bob", "researcher")
+    proposal = new_pruning(bob, vocabulary, "an in ing an", "o+n")
+    expect ann.get(vocabulary).int_at("latest_version") == 1
+
+    (shown, listed) = (ann.get(proposal), ann.get("{vocabulary}/proposals"))
+    expect retracts_in(shown) == "in@2 ing@3 an@4"
+    expect shown.json_at("retracts.0")
+      == `{"rank":2,"left":"69","right":"6e","token":"696e","named":true}`
+    for (field, value) in [("based_on", 1), ("retract_count", 3), ("merge_count", 1)] {
+      expect shown.int_at(field) == value and listed.int_at("items.1.{field}") == value
+    }
+
+    expect approval(ann, proposal).body == `{"number":2,"merge_count":4,"added":1,"retracted":3}`
+    expect downloaded(ann, vocabulary, 2) == "t+h th+e the+n o+n"
+    expect downloaded(ann, vocabulary, 1) == six
+  })
+}
+
+test "a proposal that retracts nothing is based on no version" {
+  with_six((ann, _, vocabulary) => {
+    shown = ann.get(new_pruning(ann, vocabulary, "", "o+n", with_dependents: true))
+    expect shown.json_at("retracts") == "[]" and shown.int_at("retract_count") == 0
+    expect shown.contains(`"based_on":null`) and not shown.contains("reviewed_by")
+    expect ann.get("{vocabulary}/proposals?status=open").contains(`"based_on":null`)
+  })
+}
+
+test "a pruning's unnamed dependents are listed in a refusal, or else shown to the reviewer" {
+  with_six((ann, team, vocabulary) => {
+    refused = try_pruning(ann, vocabulary, "then th")
+    expect is_refused(refused, "has_dependents") and refused.int_at("version") == 1
+    expect refused.json_at("dependents")
+      == `[{"rank":1,"left":"7468","right":"65","token":"746865"}]`
+
+    proposal = new_pruning(ann, vocabulary, "then th", with_dependents: true)
+    expect retracts_in(ann.get(proposal)) == "th@0 the@1* then@5"
+    expect script_with(new_key(ann, team)).get(proposal).status() == 401
+  })
+}
+
+test "a pruning gets the first refusal that applies, and then takes no number" {
+  with_six((ann, _, vocabulary) => {
+    for (named, added, code, field) in [
+      ("th zz t", "", "no_such_merge", "retract[1]"),
+      ("an an t", "xy+z", "no_such_merge", "retract[2]"),
+      ("an", "an+d", "unknown_input", "merges[0].left"),
+      ("an ing an", "o+n s+ing", "unknown_input", "merges[1].right"),
+      ("an", "a+n i+n", "duplicate_token", "merges[1]"),
+    ] {
+      refused = try_pruning(ann, vocabulary, named, added)
+      expect is_refused(refused, code) and refused.text_at("field") == field
+    }
+
+    expect is_refused(try_pruning(ann, vocabulary, "th", "xy+z"), "has_dependents")
+    for body in ["\{}", `{"merges":[],"retract":[]}`, `{"retract":["th"]}`, `{"retract":[""]}`] {
+      expect ann.post("{vocabulary}/proposals", body).status() == 400
+    }
+
+    expect ann.post("{vocabulary}/proposals", `{"retract":["616E"]}`).int_at("number") == 2
+  })
+}
+
+test "a proposal may make a token that it retracts again, but not keep its dependents" {
+  with_six((ann, _, vocabulary) => {
+    refused = try_pruning(ann, vocabulary, "the", "h+e t+he")
+    expect is_refused(refused, "has_dependents")
+    expect refused.int_at("dependents.size") == 1 and refused.int_at("dependents.0.rank") == 5
+
+    proposal = new_pruning(ann, vocabulary, "the", "h+e t+he", with_dependents: true)
+    expect approval(ann, proposal).body == `{"number":2,"merge_count":6,"added":2,"retracted":2}`
+    expect downloaded(ann, vocabulary, 2) == "t+h i+n in+g a+n h+e t+he"
+
+    history = ann.get("{vocabulary}/history?token=746865")
+    expect history.int_at("items.size") == 2
+    expect history.int_at("items.0.retracted_in") == 2 and history.int_at("items.1.added_in") == 2
+  })
+}
+
+test "a pruning is stale while a merge that its reviewer didn't see depends on it" {
+  with_six((ann, _, vocabulary) => {
+    proposal = new_pruning(ann, vocabulary, "in", with_dependents: true)
+    expect publish(ann, vocabulary, "ing+s") == 2
+    expect is_refused(approval(ann, proposal), "stale")
+    expect ann.get(proposal).text_at("status") == "open"
+
+    _ = retraction(ann, vocabulary, "ings")
+    _ = retraction(ann, vocabulary, "th", with_dependents: true)
+    expect approval(ann, proposal).int_at("number") == 5
+    expect downloaded(ann, vocabulary, 5) == "a+n"
+
+    shown = ann.get(proposal)
+    expect shown.int_at("based_on") == 1 and retracts_in(shown) == "in@2 ing@3*"
+  })
+}
+
+test "a pruning is stale once one of its merges is retracted, even if that's made again" {
+  with_six((ann, _, vocabulary) => {
+    proposal = new_pruning(ann, vocabulary, "an")
+    expect retraction(ann, vocabulary, "an").int_at("number") == 2
+    expect is_refused(approval(ann, proposal), "stale")
+    expect publish(ann, vocabulary, "a+n") == 3
+    expect is_refused(approval(ann, proposal), "stale")
+    expect ann.post("{proposal}/reject", "\{}").status() == 204
+  })
+}
+
+test "a pruning's new merges are checked again at approval, unless it's stale" {
+  with_six((ann, _, vocabulary) => {
+    proposal = new_pruning(ann, vocabulary, "an", "o+n ing+s")
+    _ = retraction(ann, vocabulary, "ing")
+    refused = approval(ann, proposal)
+    expect is_refused(refused, "unknown_input") and refused.text_at("field") == "merges[1].left"
+
+    _ = publish(ann, vocabulary, "an+d")
+    expect is_refused(approval(ann, proposal), "stale")
+    expect downloaded(ann, vocabulary, 3) == "t+h th+e i+n a+n the+n an+d"
+  })
+}
+
+test "a pruning may leave nothing" {
+  with_six((ann, _, vocabulary) => {
+    proposal = new_pruning(ann, vocabulary, "th in an", with_dependents: true)
+    expect approval(ann, proposal).body == `{"number":2,"merge_count":0,"added":0,"retracted":6}`
+    expect downloaded(ann, vocabulary, 2) == ""
   })
 }

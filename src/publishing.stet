@@ -192,7 +192,7 @@ pub fn load(edit tx: Tx, researcher: Researcher, name: Str) -> Ledger {
 const max_merges = 300_000
 const max_token_bytes = 8 << 20
 
-spec fn is_within_quotas(table: [Merge]) -> Bool {
+pub spec fn is_within_quotas(table: [Merge]) -> Bool {
   table.size <= 300_000 and table.sum(merge => bytes_made_by(merge).size) <= 8 << 20
 }
 

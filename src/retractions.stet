@@ -28,32 +28,48 @@ data Retraction is Json {
 data Dependent is Json { rank: Int, left: Token, right: Token, token: Token }
 
 // It begins with the fields of any other error.
-data HasDependents is Json {
+pub type HasDependents {
   error: Text = "has_dependents",
   message: Text = "later merges depend on that one",
   version: Int,
   dependents: List<Dependent>,
 }
 
-type Outcome = published(Published) | refused(HasDependents)
+pub HasDependents is Json
 
-Outcome is http.Reply {
+pub fn HasDependents.of(version: Int, listed: [Ranked]) -> HasDependents {
+  HasDependents { version, dependents: listed.map(Dependent.of) }
+}
+
+pub fn no_such_merge() -> error.Error {
+  error.conflict("no merge in the latest version makes that token", code: "no_such_merge")
+}
+
+// The reply to a retraction, or to a proposal of one.
+pub type Outcome<T> = created(T) | refused(HasDependents)
+
+pub Outcome<T: Json> is http.Reply {
   fn respond(take self) -> http.Response {
     match self {
-      :published(version) => http.json(201, json.encode(version))
+      :created(made) => http.json(201, json.encode(made))
       :refused(refusal) => http.json(409, json.encode(refusal))
     }
   }
 }
 
 // A refusal saves nothing, so it's never repeated.
-HasDependents is row_ids.Searchable {
+pub HasDependents is row_ids.Searchable {
   skip error
   skip message
   skip dependents
 }
 
-fn retract(researcher: Researcher, edit tx: Tx, name: Name, wanted: Retraction) -> Outcome {
+fn retract(
+  researcher: Researcher,
+  edit tx: Tx,
+  name: Name,
+  wanted: Retraction,
+) -> Outcome<Published> {
   // The team is locked, so this stays the latest until the commit.
   latest = vocabularies.find(edit tx, researcher, name).latest_version
   if wanted.if_latest is some(expected) and expected != latest {
@@ -65,16 +81,12 @@ fn retract(researcher: Researcher, edit tx: Tx, name: Name, wanted: Retraction) 
     ledger.retract(wanted.token, wanted.with_dependents)
   }) catch Refusal(refusal) {
     match refusal {
-      :not_in_table(_) => fail error.conflict(
-        "no merge in the latest version makes that token",
-        code: "no_such_merge",
-      )
-      :has_dependents(listed) =>
-        return :refused(HasDependents { version: latest, dependents: listed.map(Dependent.of) })
+      :not_in_table(_) => fail no_such_merge()
+      :has_dependents(listed) => return :refused(HasDependents.of(latest, listed))
     }
   }
 
-  :published(published)
+  :created(published)
 }
 
 fn Dependent.of(ranked: Ranked) -> Dependent {
