@@ -1,4 +1,5 @@
 // Every merge that a vocabulary has had, with who added it and who retracted it.
+import format
 import json { Json }
 import sql { Row }
 import server/db { Page, Tx }
@@ -14,6 +15,10 @@ pub fn add_routes(edit router: http.Router<Text>) {
   router.query("GET /teams/:team/vocabularies/:name/history", list_history)
 }
 
+// A none is sent as null here, where an item's other such fields are left out.
+data RetractionReview is Row { retraction_approved_by: Text? }
+RetractionReview is Json { writes_null = true }
+
 // `position` counts all the merges that were ever added, so unlike a rank, it never changes.
 data Item {
   position: Int,
@@ -27,6 +32,7 @@ data Item {
   retracted_in: Int?,
   retracted_by: Text?,
   retracted_at: Moment?,
+  review: format.Flat<RetractionReview>,
 }
 
 Item is Json
@@ -54,7 +60,8 @@ fn list_history(
     select position, left_token, right_token, left_token || right_token as token,
       added_in, addition.author as added_by, addition.approved_by,
       addition.published_at as added_at,
-      retracted_in, retraction.author as retracted_by, retraction.published_at as retracted_at
+      retracted_in, retraction.author as retracted_by, retraction.published_at as retracted_at,
+      retraction.approved_by as retraction_approved_by
     from {access.merges(reader)} entry
     cross join lateral (
       select * from {published} version where number = entry.added_in limit 1) addition

@@ -1,7 +1,7 @@
 import server/scenarios { TestClient }
 import ./accounts { sign_up }
 import ./main { with_server }
-import ./proposals { approval, new_proposal, publish }
+import ./proposals { approval, new_proposal, new_pruning, publish }
 import ./retractions { retraction }
 import ./teams { new_member, new_team }
 import ./vocabularies { new_vocabulary }
@@ -43,5 +43,28 @@ test "the history names who added and who retracted each merge, even after they'
 
     next = ann.get("{vocabulary}/history?limit=3").text_at("next")
     expect story(ann, "{vocabulary}/history?after={next}") == all[3..]
+  })
+}
+
+test "a proposal's retraction names its proposer and its approver, and a direct one has no approver" {
+  with_server(() => {
+    ann = sign_up("ann")
+    team = new_team(ann)
+    (vocabulary, bob) = (new_vocabulary(ann, team), new_member(ann, team, "bob", "researcher"))
+    _ = publish(bob, vocabulary, "i+n a+n t+h")
+    _ = approval(ann, new_pruning(bob, vocabulary, "in", "o+n"))
+    _ = retraction(ann, vocabulary, "an")
+
+    expect story(ann, "{vocabulary}/history") == [
+      "in +1 bob/bob -2 bob",
+      "an +1 bob/bob -3 ann",
+      "th +1 bob/bob -0 nobody",
+      "on +2 bob/ann -0 nobody",
+    ]
+
+    history = ann.get("{vocabulary}/history")
+    for at, approver in [`"ann"`, "null", "null", "null"] {
+      expect history.json_at("items.{at}").contains("\"retraction_approved_by\":{approver}")
+    }
   })
 }
