@@ -209,5 +209,18 @@ pub Migrations is db.Schema {
           add column based_on bigint
         """,
     ),
+
+    // An older build that shares the database would approve a proposal and retract nothing.
+    db_rules.on_insert(
+      "version_does_what_was_proposed",
+      "version",
+      """
+        new.proposal is null or exists (
+          select 1 from proposal
+          where proposal.team = new.team and proposal.vocabulary = new.vocabulary
+            and proposal.number = new.proposal
+            and proposal.merge_count = new.added and proposal.retract_count = new.retracted)
+        """,
+    ),
   ]
 }

@@ -3,7 +3,7 @@ import server/scenarios
 import server/test_db
 import ./accounts { sign_up }
 import ./main { with_server }
-import ./proposals { new_proposal, publish }
+import ./proposals { approval, new_proposal, new_pruning, publish }
 import ./retractions { retraction }
 import ./teams { new_team }
 import ./versions { downloaded }
@@ -132,6 +132,34 @@ test "the database has a version for each approved proposal, and for no other" {
         select team, vocabulary, 2, 1, 0, 0, author, '', proposal from version
         """,
     )
+  })
+}
+
+test "the database refuses an approval that does only a part of its proposal" {
+  with_server(() => {
+    ann = sign_up("ann")
+    vocabulary = new_vocabulary(ann, new_team(ann))
+    _ = publish(ann, vocabulary, "t+h")
+    proposal = new_pruning(ann, vocabulary, "th", "o+n")
+
+    // The first is what an older build would save.
+    (added, retracted) = each((1, 0), (0, 1))
+    expect breaks(
+      "version_does_what_was_proposed",
+      """
+        with head as (update vocabulary set latest_version = 2),
+          review as (
+            update proposal set status = 'approved', reviewed_by = proposed_by where number = 2),
+          put_in as (
+            insert into merge select team, name, 1, '6f', '6e', 2 from vocabulary where {added} = 1),
+          taken_out as (update merge set retracted_in = 2 where {retracted} = 1)
+        insert into version (team, vocabulary, number, merge_count, added, retracted, author, note, proposal)
+        select team, vocabulary, 2, {1 + added - retracted}, {added}, {retracted}, author, '', 2 from version
+        """,
+    )
+
+    expect approval(ann, proposal).int_at("number") == 2
+    expect downloaded(ann, vocabulary, 2) == "o+n"
   })
 }
 

@@ -2,17 +2,28 @@
 import json { Json }
 import sql
 import server/db { Schema }
-import server/scenarios
+import server/scenarios { TestClient }
 import server/test_db
 import ./accounts { sign_up }
 import ./database { Migrations, send_directly }
 import ./main
 import ./merges { Merge, token_of }
-import ./proposals { approval }
+import ./proposals { approval, new_pruning }
 import ./retractions { retraction }
 import ./tokens { Token }
+import ./versions { downloaded }
 
 with scenarios
+
+// Signs Ann up, as an owner of the older build's team.
+fn new_owner() -> TestClient {
+  ann = sign_up("ann")
+  send_directly("""
+    insert into st_seat (tenant, who, role)
+    select 'tenant:old', id, 'owner' from st_member where name = 'ann'
+    """)
+  ann
+}
 
 // The last build that counted retracted merges had this many migrations.
 const old_steps = 23
@@ -60,12 +71,7 @@ data Item is Json {
 test "a vocabulary that an older build called full has room, and keeps its versions and history" {
   set_time_limit(5m)
   test_db.run(main.main, Migrations.steps[..old_steps], inserts: [rounds], () => {
-    ann = sign_up("ann")
-    send_directly("""
-      insert into st_seat (tenant, who, role)
-      select 'tenant:old', id, 'owner' from st_member where name = 'ann'
-      """)
-
+    ann = new_owner()
     (vocabulary, merges) = ("/teams/tenant:old/vocabularies/english", long_merges())
     proposed = ann.post("{vocabulary}/proposals", json.object().put("merges", merges).finish())
     expect proposed.status() == 201
@@ -95,5 +101,41 @@ test "a vocabulary that an older build called full has room, and keeps its versi
         retracted_by: name,
       })
     }
+  })
+}
+
+// The last build whose proposals only added merges had this many migrations.
+const steps_before_pruning = 26
+
+// What it saved for a version of six merges, and an open proposal of o+n.
+const open_proposal: Sql = """
+  insert into st_member (id, name, login_name, stamp) values ('1', 'bo', 'bo', '');
+  insert into team values ('tenant:old', 'Lab');
+  with head as (insert into vocabulary values ('tenant:old', 'english', 1)),
+  proposals as (
+    insert into proposal
+      (team, vocabulary, number, merges, merge_count, note, proposed_by, status, reviewed_by)
+    values ('tenant:old', 'english', 1, '[]', 6, '', '1', 'approved', '1'),
+      ('tenant:old', 'english', 2, '[\{"left":"6f","right":"6e"}]', 1, '', '1', 'open', null)),
+  versions as (
+    insert into version
+      (team, vocabulary, number, merge_count, added, retracted, author, note, proposal)
+    values ('tenant:old', 'english', 1, 6, 6, 0, '1', '', 1))
+  insert into merge
+  select 'tenant:old', 'english', position, left_token, right_token, 1
+  from (values (0, '74', '68'), (1, '7468', '65'), (2, '69', '6e'), (3, '696e', '67'),
+    (4, '61', '6e'), (5, '746865', '6e')) six (position, left_token, right_token)
+  """
+
+test "an older build's open proposal retracts nothing, and can be approved after a pruning" {
+  test_db.run(main.main, Migrations.steps[..steps_before_pruning], inserts: [open_proposal], () => {
+    (ann, vocabulary) = (new_owner(), "/teams/tenant:old/vocabularies/english")
+    shown = ann.get("{vocabulary}/proposals/2")
+    expect shown.json_at("retracts") == "[]" and shown.int_at("retract_count") == 0
+    expect shown.contains(`"based_on":null`)
+
+    expect approval(ann, new_pruning(ann, vocabulary, "ing")).int_at("number") == 2
+    expect approval(ann, "{vocabulary}/proposals/2").int_at("number") == 3
+    expect downloaded(ann, vocabulary, 3) == "t+h th+e i+n a+n the+n o+n"
   })
 }
