@@ -3,7 +3,7 @@ import server/request_search
 import server/scenarios { Reply, TestClient, anonymous }
 import ./accounts { sign_up }
 import ./main { with_server }
-import ./proposals { approval, new_proposal, publish, try_proposing }
+import ./proposals { approval, new_proposal, new_pruning, publish, try_proposing, try_pruning }
 import ./retractions { retraction }
 import ./script_keys { new_key, script_with }
 import ./teams { new_member }
@@ -35,6 +35,7 @@ fn set_up_team(name: Str) -> Customer {
   _ = researcher.get("{vocabulary}/history")
   _ = retraction(researcher, vocabulary, "in")
   _ = researcher.post("{new_proposal(researcher, vocabulary, "o+n")}/reject", "\{}")
+  _ = new_pruning(researcher, vocabulary, "the", "e+d")
   _ = new_proposal(researcher, vocabulary, "e+r")
 
   Customer {
@@ -68,6 +69,7 @@ fn replies_to(clients: [TestClient], vocabulary: Str) -> List<Text> {
   clients.flat_map(client => {
     var replies: List<Reply> = [
       try_proposing(client, vocabulary, "t+h"),
+      try_pruning(client, vocabulary, "th"),
       retraction(client, vocabulary, "th"),
     ]
     for path in ["", "/history", "/proposals", "/versions"] {
@@ -119,7 +121,7 @@ test "no reply to a team's key depends on a proposal that isn't published" {
     script = script_with(new_key(ann, team))
     before = replies_to([script], vocabulary)
 
-    proposal = new_proposal(ann, vocabulary, "th+e")
+    proposal = new_pruning(ann, vocabulary, each("", "th"), "h+e")
     expect replies_to([script], vocabulary) == before
     _ = approval(ann, proposal)
     expect replies_to([script], vocabulary) != before

@@ -19,6 +19,9 @@ with scenarios
 data Proposal is Json {
   number: Int,
   status: Text = "open",
+  merge_count: Int,
+  retract_count: Int,
+  based_on: Int?,
   proposed_by: Text,
   reviewed_by: Text? = none,
 }
@@ -43,9 +46,11 @@ data HistoryItem is Json {
   approved_by: Text?,
   retracted_in: Int? = none,
   retracted_by: Text? = none,
+  retraction_approved_by: Text? = none,
 }
 
 data Dependent is Json { rank: Int, left: Text, right: Text, token: Text }
+data Retract is Json { rank: Int, left: Text, right: Text, token: Text, named: Bool }
 data Merge is Json { left: Text, right: Text }
 
 fn hex(letters: Str) -> Text { codec.hex(letters) }
@@ -62,30 +67,62 @@ fn file_of(rules: [Rule]) -> Text {
 
 // ## One vocabulary
 
+// `positions` says which of the history's items `retracted` are.
+data Contents {
+  added: List<Rule>,
+  retracted: List<Rule>,
+  positions: List<Int>,
+  shown: List<Retract>,
+}
+
 type Model {
   path: Text,
   script: TestClient,
-  proposals: List<(Proposal, List<Rule>)> = [],
+  proposals: List<(Proposal, Contents)> = [],
   versions: List<(Version, List<Rule>)> = [],
   history: List<HistoryItem> = [],
 }
 
 fn Model.latest(self) -> List<Rule> { @versions.last()?.1 else [] }
 
+fn Model.left_by(self, gone: [Rule]) -> List<Rule> { @latest().filter(rule => not gone.has(rule)) }
+
+// Returns the merges that can't stay once the tokens have gone, in order of rank.
+fn Model.lost_with(self, tokens: [Text]) -> List<Rule> {
+  var kept = @latest()
+  for token in tokens { kept = model_without(kept, token) }
+  @left_by(kept)
+}
+
+fn Model.listed(self, rule: Rule) -> Dependent {
+  Dependent {
+    rank: @latest().find(rule) else panic("it's in the latest version"),
+    left: hex(rule.0),
+    right: hex(rule.1),
+    token: hex(made_by(rule)),
+  }
+}
+
+fn Model.is_stale(self, contents: Contents) -> Bool {
+  contents.positions.any(position => @history[position].retracted_in is not none)
+    or not breaks_no_rule(@left_by(contents.retracted))
+}
+
 fn Model.publish(
   edit self,
-  rules: [Rule],
+  gone: [Rule],
+  added: [Rule],
   author: Str,
   proposal: Int?,
   approved_by: Text?,
 ) -> Version {
-  (before, number) = (@latest(), @versions.size + 1)
-  added = rules.filter(rule => not before.has(rule))
-  retracted = before.filter(rule => not rules.has(rule)).map(rule => hex(made_by(rule)))
+  (rules, number) = (@left_by(gone) + added, @versions.size + 1)
+  retracted = gone.map(rule => hex(made_by(rule)))
   for edit item in @history {
     if item.retracted_in is none and retracted.has(item.token) {
       item.retracted_in = number
       item.retracted_by = author
+      item.retraction_approved_by = approved_by
     }
   }
 
@@ -116,8 +153,8 @@ fn Model.publish(
 }
 
 // Returns the code of the refusal that these merges should get, if they don't fit.
-fn Model.misfit(self, added: [Rule]) -> Str? {
-  var rules = @latest()
+fn Model.misfit(self, gone: [Rule], added: [Rule]) -> Str? {
+  var rules = @left_by(gone)
   for rule in added {
     if not breaks_no_rule(rules + [rule]) {
       has_inputs = [rule.0, rule.1].all(input => input.size == 1 or rules.map(made_by).has(input))
@@ -155,20 +192,53 @@ fn expect_published(reply: Reply, version: Version) {
   expect reply.int_at("added") == version.added and reply.int_at("retracted") == version.retracted
 }
 
-fn Model.propose(edit self, sender: Sender, added: [Rule]) {
-  merges = added.map(rule => Merge { left: hex(rule.0), right: hex(rule.1) })
-  reply = sender.post("{@path}/proposals", json.object().put("merges", merges).finish())
-  if @misfit(added) is some(code) { return expect_refusal(reply, code) }
+fn Model.expect_dependents(self, reply: Reply, dependents: [Rule]) {
+  expect_refusal(reply, "has_dependents")
+  expect reply.int_at("version") == @versions.size
+  expect json.decode<List<Dependent>>(reply.json_at("dependents"))
+    == dependents.map(rule => @listed(rule))
+}
 
-  proposal = Proposal { number: @proposals.size + 1, proposed_by: sender.client.name }
+data NewProposal is Json { merges: List<Merge>, retract: List<Text>, with_dependents: Bool }
+
+fn Model.propose(edit self, sender: Sender, named: [Text], with_dependents: Bool, added: [Rule]) {
+  merges = added.map(rule => Merge { left: hex(rule.0), right: hex(rule.1) })
+  new = NewProposal { merges, retract: named.map(token => hex(token)), with_dependents }
+  reply = sender.post("{@path}/proposals", json.encode(new))
+  if named.find_where(token => not @latest().map(made_by).has(token)) is some(at) {
+    expect reply.text_at("field") == "retract[{at}]"
+    return expect_refusal(reply, "no_such_merge")
+  }
+
+  gone = @lost_with(named)
+  unnamed = gone.filter(rule => not named.has(made_by(rule)))
+  if not with_dependents and not unnamed.is_empty() { return @expect_dependents(reply, unnamed) }
+  if @misfit(gone, added) is some(code) { return expect_refusal(reply, code) }
+
+  proposal = Proposal {
+    number: @proposals.size + 1,
+    merge_count: added.size,
+    retract_count: gone.size,
+    based_on: if gone.is_empty() { none } else { @versions.size },
+    proposed_by: sender.client.name,
+  }
+
   expect reply.status() == 201 and reply.int_at("number") == proposal.number
-  @proposals.push((proposal, added))
+  shown = gone.map(rule => {
+    Dependent { rank, left, right, token } = @listed(rule)
+    Retract { rank, left, right, token, named: not unnamed.has(rule) }
+  })
+
+  positions = @history
+    .filter(item => item.retracted_in is none and shown.any(each => each.token == item.token))
+    .map(item => item.position)
+  @proposals.push((proposal, Contents { added, retracted: gone, positions, shown }))
 }
 
 fn Model.review(edit self, sender: Sender, number: Int, approves: Bool) {
   reply =
     sender.post("{@path}/proposals/{number}/{if approves { "approve" } else { "reject" }}", "\{}")
-  (proposal, added) = copy @proposals.get(number - 1) else {
+  (proposal, contents) = copy @proposals.get(number - 1) else {
     expect reply.status() == 404
     return
   }
@@ -177,8 +247,10 @@ fn Model.review(edit self, sender: Sender, number: Int, approves: Bool) {
 
   reviewer = sender.client.name
   if approves {
-    if @misfit(added) is some(code) { return expect_refusal(reply, code) }
-    expect_published(reply, @publish(@latest() + added, proposal.proposed_by, number, reviewer))
+    (gone, added) = (contents.retracted, contents.added)
+    if @is_stale(contents) { return expect_refusal(reply, "stale") }
+    if @misfit(gone, added) is some(code) { return expect_refusal(reply, code) }
+    expect_published(reply, @publish(gone, added, proposal.proposed_by, number, reviewer))
   } else {
     expect reply.status() == 204
   }
@@ -196,28 +268,14 @@ fn Model.retract(edit self, sender: Sender, token: Str, with_dependents: Bool, i
     return expect_refusal(reply, "not_latest")
   }
 
-  before = @latest()
-  after = model_without(before, token)
-  if after == before { return expect_refusal(reply, "no_such_merge") }
+  gone = @lost_with([token])
+  if gone.is_empty() { return expect_refusal(reply, "no_such_merge") }
 
-  var dependents = List<Dependent>()
-  for rank, rule in before {
-    if made_by(rule) != token and not after.has(rule) {
-      dependents.push(Dependent {
-        rank,
-        left: hex(rule.0),
-        right: hex(rule.1),
-        token: hex(made_by(rule)),
-      })
-    }
-  }
-
+  dependents = gone.filter(rule => made_by(rule) != token)
   if with_dependents or dependents.is_empty() {
-    expect_published(reply, @publish(after, sender.client.name, none, none))
+    expect_published(reply, @publish(gone, [], sender.client.name, none, none))
   } else {
-    expect_refusal(reply, "has_dependents")
-    expect reply.int_at("version") == @versions.size
-    expect json.decode<List<Dependent>>(reply.json_at("dependents")) == dependents
+    @expect_dependents(reply, dependents)
   }
 }
 
@@ -236,6 +294,11 @@ fn Model.compare(self, reader: TestClient) {
   expect items<Version>(@script, "{@path}/versions") == @versions.map(each => each.0)
   expect items<HistoryItem>(reader, "{@path}/history") == @history
   expect items<Proposal>(reader, "{@path}/proposals") == @proposals.map(each => each.0)
+  if @proposals.last() is some((proposal, contents)) {
+    shown = reader.get("{@path}/proposals/{proposal.number}").json_at("retracts")
+    expect json.decode<List<Retract>>(shown) == contents.shown
+  }
+
   expect reader.get(@path).int_at("latest_version") == @versions.size
 }
 
@@ -250,18 +313,42 @@ fn draw_token(edit rng: Rng, rules: [Rule]) -> Text {
   pick(edit rng, letters + rules.map(made_by).filter(token => token.size <= 6))
 }
 
-fn Model.take_a_step(edit self, edit rng: Rng, sender: Sender) {
-  match rng.below(10) {
-    0..=3 => {
-      var added = List<Rule>()
-      for _ in 0..rng.between(1, 3) {
-        known = @latest() + added
-        added.push((draw_token(edit rng, known), draw_token(edit rng, known)))
-      }
+fn draw_merges(edit rng: Rng, rules: [Rule], count: Int) -> List<Rule> {
+  var added = List<Rule>()
+  for _ in 0..count {
+    known = rules + added
+    added.push((draw_token(edit rng, known), draw_token(edit rng, known)))
+  }
 
-      @propose(sender, added)
+  added
+}
+
+fn Model.draw_pruning(edit self, edit rng: Rng, sender: Sender) {
+  var named = List<Text>()
+  for _ in 0..rng.between(1, 3) {
+    made = rng.choice(@latest().map(made_by))
+    named.push(
+      if made is some(token) and rng.chance(0.9) { token } else { draw_token(edit rng, []) }
+    )
+  }
+
+  // It often makes the first of its merges again.
+  gone = @lost_with(named)
+  again = copy gone.first_items(rng.below(2))
+  known = if rng.chance(0.8) { @left_by(gone) + again } else { @latest() }
+  count = rng.below(3)
+  added = again + draw_merges(edit rng, known, count)
+  @propose(sender, named, with_dependents: rng.chance(0.7), added)
+}
+
+fn Model.take_a_step(edit self, edit rng: Rng, sender: Sender) {
+  match rng.below(14) {
+    0..=3 => {
+      count = rng.between(1, 3)
+      @propose(sender, [], with_dependents: false, draw_merges(edit rng, @latest(), count))
     }
-    4..=7 => {
+    4..=6 => @draw_pruning(edit rng, sender)
+    7..=11 => {
       open = @proposals.filter(each => each.0.status == "open").map(each => each.0.number)
       any_number = rng.between(1, @proposals.size + 1)
       number = if rng.chance(0.85) { rng.choice(open) else any_number } else { any_number }
@@ -293,7 +380,7 @@ test "every download, the history and each reply agree with a plain model" (seed
     })
 
     var rng = random.new(seed)
-    for step in 0..100 {
+    for step in 0..140 {
       edit model = models[pick(edit rng, [0, 0, 0, 0, 1, 2])]
       client = pick(edit rng, people).with_header("idempotency-key", "step-{step}")
       versions_before = model.versions.size

@@ -370,3 +370,58 @@ test "a pruning may leave nothing" {
     expect downloaded(ann, vocabulary, 2) == ""
   })
 }
+
+test "a merge that's approved at the same time as a pruning never keeps a retracted input" {
+  with_six((ann, _, vocabulary) => {
+    proposed = [new_pruning(ann, vocabulary, "an", "a+n"), new_proposal(ann, vocabulary, "an+d")]
+    sessions = racers(["ann"; 2])
+    statuses =
+      simulate(only: [], () => tasks.map_index(2, i => approval(sessions[i], proposed[i]).status()))
+
+    // If the pruning came first, the other builds on the `an` that it made again.
+    if statuses[0] == 201 {
+      expect statuses[1] == 201 and downloaded(ann, vocabulary, 3).ends_with("the+n a+n an+d")
+    } else {
+      expect statuses == [409, 201] and downloaded(ann, vocabulary, 2) == "{six} an+d"
+    }
+  })
+}
+
+test "of two prunings of one merge that are approved at once, just one wins" {
+  with_six((ann, _, vocabulary) => {
+    proposed = ["a+n", "o+n"].map(added => new_pruning(ann, vocabulary, "an", added))
+    sessions = racers(["ann"; 2])
+    statuses =
+      simulate(only: [], () => tasks.map_index(2, i => approval(sessions[i], proposed[i]).status()))
+
+    expect statuses.sorted() == [201, 409]
+    expect ann.get(vocabulary).int_at("latest_version") == 2
+    expect downloaded(ann, vocabulary, 2)
+      == "t+h th+e i+n in+g the+n {if statuses[0] == 201 { "a+n" } else { "o+n" }}"
+  })
+}
+
+test "a pruning that's sent again under its key is saved once, and a refusal isn't remembered" {
+  with_six((ann, _, vocabulary) => {
+    retrying = ann.with_header("idempotency-key", "k")
+    expect is_refused(try_pruning(retrying, vocabulary, "in"), "has_dependents")
+    _ = retraction(ann, vocabulary, "ing")
+
+    proposal = new_pruning(retrying, vocabulary, "in")
+    _ = approval(ann, proposal)
+    expect new_pruning(retrying, vocabulary, "in") == proposal
+  })
+}
+
+test "whatever fails, a pruning's approval that's sent again makes one whole version" {
+  set_time_limit(5m)
+  with_six((ann, _, vocabulary) => {
+    proposal = new_pruning(ann, vocabulary, "th", "o+n", with_dependents: true)
+    retrying = ann.with_header("idempotency-key", "k")
+    _ = simulate(() => approval(retrying, proposal))
+    expect scenarios.becomes_true(5m, () => approval(retrying, proposal).end is :status(201))
+    expect ann.get("{vocabulary}/versions").int_at("items.size") == 2
+    expect downloaded(ann, vocabulary, 1) == six
+    expect downloaded(ann, vocabulary, 2) == "i+n in+g a+n o+n"
+  })
+}
