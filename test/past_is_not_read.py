@@ -5,7 +5,7 @@ It counts the rows that Postgres reads, since times depend on the machine. slow/
 the same requests after a far longer past.
 """
 from many_versions import new_vocabulary, rows_read, sql
-from real_size import as_csv, as_json, call, publish, server, tree
+from real_size import as_csv, as_json, call, prune, publish, server, tree
 
 PAST = 20_000
 table = tree(20, stem_size=2)
@@ -23,6 +23,11 @@ def use(vocabulary):
             call(me, vocabulary + "/retractions", {"token": b"aa".hex(), "with_dependents": True}, 201)
             assert call(me, f"{vocabulary}/versions/{added_in}/merges.csv") == as_csv(table)
             assert call(me, f"{vocabulary}/versions/{added_in + 1}/merges.csv") == as_csv([])
+
+        publish(me, vocabulary, table)
+        for _ in range(10):
+            prune(me, vocabulary, table, table, table)
+        prune(me, vocabulary, table, table, [])
     return rows_read("merge") - before
 
 

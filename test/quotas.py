@@ -1,6 +1,6 @@
 #!/usr/bin/env python3
 """Reaches a version's quotas of merges and of bytes, through the built server's routes."""
-from real_size import as_csv, call, server, tree
+from real_size import as_csv, as_json, call, server, tree
 
 MAX_MERGES = 300_000
 MAX_BYTES = 8 << 20
@@ -25,8 +25,8 @@ def long_tokens(byte, total):
     return merges
 
 
-def propose(vocabulary, merges, status=201):
-    body = {"merges": [{"left": left.hex(), "right": right.hex()} for left, right in merges]}
+def propose(vocabulary, merges, status=201, retract=()):
+    body = {"merges": as_json(merges), "retract": [token.hex() for token in retract]}
     return call(me, vocabulary + "/proposals", body, status)
 
 
@@ -92,6 +92,22 @@ with server():
     assert call(me, f"{vocabulary}/proposals/{late['number']}")["status"] == "open"
     retract(vocabulary, b"cc")
     assert download(vocabulary, approve(vocabulary, late)["number"]) == as_csv(kept + [dd])
+
+    # It's full again, but can swap merges. Room is judged after dependents, and before inputs.
+    assert propose(vocabulary, [bb, cc], 409, retract=[b"dd"])["error"] == "over_quota"
+    assert propose(vocabulary, [(b"xy", b"z")], 409, retract=[b"dd"])["error"] == "over_quota"
+    assert propose(vocabulary, [bb, cc], 409, retract=[b"aa"])["error"] == "has_dependents"
+    swap = propose(vocabulary, [bb], retract=[b"dd"])
+    assert download(vocabulary, approve(vocabulary, swap)["number"]) == as_csv(kept + [bb])
+
+    # A swap that needs the two spare bytes is refused while another merge has them.
+    last = b"".join(kept[-1])
+    retract(vocabulary, b"bb")
+    swap = propose(vocabulary, [kept[-1], cc], retract=[last])
+    approve(vocabulary, propose(vocabulary, [dd]))
+    assert approve(vocabulary, swap, 409)["error"] == "over_quota"
+    retract(vocabulary, last)
+    assert approve(vocabulary, swap, 409)["error"] == "stale"
 
     # These rounds come to more than 8 MiB together.
     table = [(b"a" * 2**power,) * 2 for power in range(9)] + [(b"a" * 512, bytes([byte])) for byte in range(256)]

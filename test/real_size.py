@@ -97,6 +97,45 @@ def go_through(name, merges, batch_size):
     return me, vocabulary
 
 
+def prune(me, vocabulary, table, gone, added, named=None):
+    """Replaces `gone` by one proposal, which names all of them unless `named` lists fewer.
+
+    Returns the new table, and the seconds that the slower of proposing and approving took.
+    """
+    body = {
+        "retract": [(a + b).hex() for a, b in named or gone],
+        "with_dependents": named is not None,
+        "merges": as_json(added),
+    }
+    started = time.monotonic()
+    proposal = f"{vocabulary}/proposals/{call(me, vocabulary + '/proposals', body, 201)['number']}"
+    proposing = time.monotonic() - started
+
+    gone, named = set(gone), set(named or gone)
+    assert call(me, proposal)["retracts"] == [
+        {"rank": rank, "left": a.hex(), "right": b.hex(), "token": (a + b).hex(), "named": (a, b) in named}
+        for rank, (a, b) in enumerate(table)
+        if (a, b) in gone
+    ]
+
+    started = time.monotonic()
+    version = call(me, proposal + "/approve", {}, 201)
+    approving = time.monotonic() - started
+
+    after = [merge for merge in table if merge not in gone] + added
+    assert (version["added"], version["retracted"]) == (len(added), len(gone))
+    assert call(me, f"{vocabulary}/versions/{version['number']}/merges.csv") == as_csv(after)
+    return after, max(proposing, approving)
+
+
+def prune_a_thousand(me, vocabulary):
+    """Fills an empty vocabulary with 32,000 merges, replaces 1,000 and returns what `prune` does."""
+    table = tree(32_000, stem_size=4)
+    publish(me, vocabulary, table)
+    return prune(me, vocabulary, table, table[2_000::30], [(b"b", b"b"), (b"bb", b"c")])
+
+
 if __name__ == "__main__":
     with server():
-        go_through("ann", tree(50_000, stem_size=4), batch_size=50_000)
+        me, vocabulary = go_through("ann", tree(50_000, stem_size=4), batch_size=50_000)
+        prune_a_thousand(me, vocabulary)
