@@ -114,13 +114,27 @@ pub fn Ledger.replace(edit self, retracted: [Merge], added: [Merge]) {
   if @fault_with(retracted, added) is some(fault) { fail fault }
 
   version = @latest + 1
-  gone = Set.of(retracted)
-  for edit entry in @entries {
-    if entry.is_in(@latest) and gone.has(entry.merge) { entry.retracted_in = version }
+  new_entries = added.map(merge => Entry { merge, added_in: version })
+  mark_retracted(edit @entries, @latest, retracted)
+  proof appending(@entries, @latest, added, new_entries)
+  @entries.append(new_entries)
+  @latest = version
+}
+
+fn mark_retracted(edit entries: List<Entry>, latest: Int, retracted: [Merge]) {
+  proved require every entry in entries { entry.is_settled_by(latest) }
+  claim is_marked(old entries, latest, merge => retracted.has(merge), entries)
+  claim table_of(entries, latest + 1) == all_but(table_of(old entries, latest), retracted)
+  claim every version: Int {
+    if version <= latest { table_of(entries, version) == table_of(old entries, version) }
   }
 
-  @entries.append(added.map(merge => Entry { merge, added_in: version }))
-  @latest = version
+  gone = Set.of(retracted)
+  for edit entry in entries {
+    if entry.is_in(latest) and gone.has(entry.merge) { entry.retracted_in = latest + 1 }
+  }
+
+  proof marking(old entries, latest, merge => retracted.has(merge), entries)
 }
 
 // `not_in_table` has the index of the first token that no merge makes.
@@ -178,7 +192,12 @@ pub fn Ledger.retract(edit self, token: Token, with_dependents: Bool) {
     Entry { ..entry, retracted_in: if is_lost { version } else { entry.retracted_in } }
   })
 
-  proof marking(@entries, @latest, token.bytes, marked)
+  proof marking(
+    @entries,
+    @latest,
+    merge => is_built_from(was, bytes_made_by(merge), token.bytes),
+    marked,
+  )
   proof sound_without(was, token.bytes)
   @entries = marked
   @latest = version

@@ -107,6 +107,9 @@ pub spec fn depends_on(merges: [Merge], merge: Merge, piece: [u8]) -> Bool {
 
 // The table that's left when `piece` and all that's built from it have been taken out.
 pub spec fn without(merges: [Merge], piece: [u8]) -> [Merge] {
+  claim result.sum(merge => bytes_made_by(merge).size)
+    <= merges.sum(merge => bytes_made_by(merge).size)
+
   merges.filter(merge => not is_built_from(merges, bytes_made_by(merge), piece))
 }
 
@@ -142,7 +145,14 @@ pub fn first_unmade(merges: [Merge], pieces: [Token]) -> Size? {
   }
 
   var unmade = bytes_of(pieces)
-  for merge in merges { _ = unmade.swap_remove(merge.token().bytes) }
+  for rank, merge in merges {
+    invariant every bytes: List<u8> {
+      unmade.has(bytes) == (is_among(bytes, pieces) and not makes(merges[..rank], bytes))
+    }
+
+    _ = unmade.swap_remove(merge.token().bytes)
+  }
+
   pieces.find_where(piece => unmade.has(piece.bytes))
 }
 

@@ -3,7 +3,7 @@ import json { Json }
 import ./ledger { Entry, Ledger, is_in_force, table_at }
 import ./merges {
   Merge, bytes_made_by, bytes_of, dependents_of, depends_on, is_among, is_built_from_any,
-  is_dependent, makes, tokens_built_from,
+  is_dependent, is_sound, makes, tokens_built_from,
 }
 import ./tokens { Token }
 
@@ -76,14 +76,40 @@ pub fn is_stale(ledger: Ledger, based_on: Int?, retracted: [Merge]) -> Bool {
   claim result == has_gone_stale(ledger, based_on, retracted)
 
   version = based_on else return not retracted.is_empty()
+  if not have_all_stayed(ledger, retracted, version) { return true }
+  would_strand(table_at(ledger.entries, ledger.latest), retracted)
+}
 
-  var missing = Set.of(retracted)
-  for entry in ledger.entries {
-    if entry.is_in(version) and entry.is_in(ledger.latest) { _ = missing.swap_remove(entry.merge) }
+fn have_all_stayed(ledger: Ledger, retracted: [Merge], since: Int) -> Bool {
+  claim result == every merge in retracted { has_stayed(ledger, merge, since) }
+  claim if result {
+    every merge in retracted { ledger.current().has(merge) }
   }
 
-  if not missing.is_empty() { return true }
+  var missing = Set.of(retracted)
+  for at, entry in ledger.entries {
+    invariant every merge: Merge {
+      missing.has(merge)
+        == (retracted.has(merge) and not any seen in ledger.entries[..at] {
+          seen.merge == merge and is_in_force(seen, since) and is_in_force(seen, ledger.latest)
+        })
+    }
 
-  current = table_at(ledger.entries, ledger.latest)
-  not dependents_of(current, retracted.map(merge => merge.token())).is_empty()
+    if entry.is_in(since) and entry.is_in(ledger.latest) { _ = missing.swap_remove(entry.merge) }
+  }
+
+  missing.is_empty()
+}
+
+fn would_strand(table: [Merge], retracted: [Merge]) -> Bool {
+  proved require is_sound(table), every merge in retracted { table.has(merge) }
+  claim result == strands_a_merge(table, retracted)
+
+  tokens = retracted.map(merge => merge.token())
+  proof merges.no_token_is_made_twice(table)
+  prove every merge in table {
+    is_among(bytes_made_by(merge), tokens) == retracted.has(merge)
+  }
+
+  not dependents_of(table, tokens).is_empty()
 }
