@@ -121,6 +121,7 @@ pub fn Ledger.replace(edit self, retracted: [Merge], added: [Merge]) {
   @latest = version
 }
 
+// Has the next version retract these merges of the latest one.
 fn mark_retracted(edit entries: List<Entry>, latest: Int, retracted: [Merge]) {
   proved require every entry in entries { entry.is_settled_by(latest) }
   claim is_marked(old entries, latest, merge => retracted.has(merge), entries)

@@ -106,6 +106,8 @@ fn would_strand(table: [Merge], retracted: [Merge]) -> Bool {
   claim result == strands_a_merge(table, retracted)
 
   tokens = retracted.map(merge => merge.token())
+
+  // No two merges make the same token, so to name their tokens is to name just those merges.
   proof merges.no_token_is_made_twice(table)
   prove every merge in table {
     is_among(bytes_made_by(merge), tokens) == retracted.has(merge)

@@ -15,7 +15,6 @@ proof fn appending(entries: [Entry], latest: Int, added: [Merge], new_entries: [
 
   // The table is the old entries' part, and then the new entries' part.
   filter_join(entries, new_entries, entry => is_in_force(entry, latest + 1))
-  filter_all(new_entries, entry => is_in_force(entry, latest + 1))
   prove every version: Int {
     if version <= latest { table_of(new_entries, version).is_empty() }
   }
