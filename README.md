@@ -45,23 +45,40 @@ T stands for `/teams/:team`, and V for `T/vocabularies/:name`. A member is a `re
 | `DELETE T/keys/:id` | owner | Revokes the key |
 | `POST T/vocabularies` | researcher | `name`, of up to 64 of `a-z 0-9 - _ .` |
 | `GET T/vocabularies`, `GET V` | reader | Each has its `latest_version` |
-| `POST V/proposals` | researcher | `merges`, [`note`] |
-| `GET V/proposals`, `GET V/proposals/:number` | reader | The list takes [`?status=`] `open`, `approved` or `rejected` |
-| `POST V/proposals/:number/approve` | researcher | [`note`]. Publishes a version in which its merges take the next ranks |
+| `POST V/proposals` | researcher | `merges` to add, tokens to `retract`, or both, and [`with_dependents`, `note`] |
+| `GET V/proposals`, `GET V/proposals/:number` | reader | Each has `merge_count`, `retract_count` and `based_on`, and a single one also has its `merges` and `retracts`. The list takes [`?status=`] `open`, `approved` or `rejected` |
+| `POST V/proposals/:number/approve` | researcher | [`note`]. Publishes one version, in which its `retracts` are gone and its `merges` take the next ranks |
 | `POST V/proposals/:number/reject` | researcher | [`note`] |
 | `POST V/retractions` | researcher | `token`, [`with_dependents`, `note`, `if_latest`]. Publishes a version without the merge that makes that token. With `if_latest`, it's refused unless that's still the latest version |
 | `GET V/versions`, `GET V/versions/:number` | reader or key | |
 | `GET V/versions/:number/merges.csv` | reader or key | The columns are `rank,left,right,token` |
-| `GET V/history` | reader | Each merge, with who added and who retracted it. It takes [`?token=`, `?added_in=`, `?retracted_in=`] |
+| `GET V/history` | reader | Each merge, with who added and who retracted it. `retraction_approved_by` is null unless a proposal retracted it. It takes [`?token=`, `?added_in=`, `?retracted_in=`] |
 
 **After someone leaves a team, an owner should check `GET T/keys`.** A key works until it's revoked, so that running jobs go on. Whoever kept one can still download every version, so replace and revoke those whose `maker_in_team` is false.
 
-A list has `items`, and a `next` to send as `?after=`. An error has a code in `error`, and a `message`. A merge that doesn't fit gets 409 `unknown_input` or `duplicate_token`, whose `field` says which merge it is. A retraction gets 409 `no_such_merge`, `not_latest`, or `has_dependents` with the `dependents` and their ranks. To retry a proposal, a review or a retraction safely, send an `Idempotency-Key` header.
+A list has `items`, and a `next` to send as `?after=`. An error has a code in `error`, and a `message`. A merge that doesn't fit gets 409 `unknown_input` or `duplicate_token`, whose `field` says which merge it is. A direct retraction gets 409 `no_such_merge`, `not_latest`, or `has_dependents` with the `dependents` and their ranks. To retry a proposal, a review or a retraction safely, send an `Idempotency-Key` header.
+
+## Pruning
+One proposal can retract many merges and replace them. This one takes out `the` with all that's built from it, and makes it again from `t+he`:
+
+    {"retract":["746865"],"with_dependents":true,"merges":[{"left":"68","right":"65"},{"left":"74","right":"6865"}]}
+
+In `retract`, order doesn't matter and repeats count once. The proposal is checked against the latest version, and gets the first of these 409s that applies:
+1. `no_such_merge`, whose `field` is the first `retract[i]` that no merge makes.
+2. `has_dependents`, with the merges that depend on named ones and aren't named, unless it says `with_dependents`.
+3. `over_quota`, if what would be left and the new merges together pass a limit.
+4. `unknown_input` or `duplicate_token`, judged against what would be left.
+
+What it retracts is then fixed. `retracts` shows each merge's `rank`, `left`, `right` and `token`, and whether it was `named`. The ranks are those of version `based_on`, which is null if it retracts nothing. Approval gets 409 `stale` if one of those merges has been retracted since, even if its token was made again, or if another merge now depends on one. Otherwise checks 3 and 4 are made again. A refused proposal stays open.
+
+A build from before pruning shows only such a proposal's new merges, so don't review on one. If it tries to approve one, the database refuses, and the request gets a 500.
 
 ## Limits
 A token has up to 1,024 bytes, a note 2,000 characters and a proposal 16 MiB of JSON, which has to arrive within two minutes. A version has up to 300,000 merges and 8 MiB of tokens, and merges that would take the latest one past either get 409 `over_quota`. Retracted merges don't count, and nothing limits how many a vocabulary has had. A vocabulary has up to 100 open proposals. A team has up to 1,000 vocabularies, and someone who still owns 100 teams that they made can't make another.
 
 Each publication loads the latest version, and the team's other writes wait for it, for up to five minutes. For a full version, a download took under a second and a small change about 1 s. Approving all of it at once took 14 s, retracting all of it 22 s, and the server used up to 300 MB.
+
+Proposing to retract 1,000 of 32,000 merges took 0.1 s, and approving that 0.2 s. Naming all of 300,000 took 2 s and 21 s. Replacing all of a full version took 35 s, and the server used up to 500 MB. A proposal keeps a copy of each merge that it retracts, including dependents.
 
 A long past costs disk, but little time. With 1,000 merges left after 600,000 had been retracted, a small change or its download took 0.01 s. The database counts a vocabulary's versions at each publication, which took 0.5 s with 1,200,000 of them. An old version's download and a search of the history by token may pass over the past, which took about a second for 600,000 long merges.
 
@@ -70,11 +87,12 @@ A server works on two writes at a time for each team and each person, and queues
 ## What's proved
 **Of a vocabulary's ledger in memory,** which every publication goes through:
 - In each version that's published, every merge's inputs are base bytes or tokens of lower rank, and no two merges make the same token. A table is a list whose positions are its ranks, so those have no gaps or repeats.
-- Added merges that are within the quotas are refused just when they'd break that. Otherwise they take the next ranks, in order.
-- A retraction is refused just when no merge makes the token, or when others depend on it and weren't to go too. The list then has exactly those, with their ranks. Otherwise it takes out that merge and its dependents and no others, and the rest keep their order.
-- No publication takes a version past 300,000 merges or 8 MiB of tokens, and the check for room refuses nothing that's within both together with the latest version's merges.
+- An approval is refused just when its proposal is stale, or the new table would break that or a quota, and then it changes nothing. Otherwise it makes one version: all of the proposal's `retracts` were there and go, the rest keep their order, and the new merges take the next ranks. No merge that stays is left depending on one that went, even if its token is made again.
+- A proposal's `retracts` are exactly the named merges and their dependents, in order, with their ranks and whether each was named. It has no unnamed ones unless they were asked for.
+- Tokens can't be retracted, directly or by a proposal, just when no merge makes one of them, or when other merges depend on them and weren't to go too. The refusal then has the first such token, or exactly those merges, with their ranks. Otherwise a direct retraction takes out its merge and that one's dependents and no others, and the rest keep their order.
+- No publication takes a version past 300,000 merges or 8 MiB of tokens, and the check for room refuses nothing that's within both together with what would be left of the latest version.
 
-These stop at the ledger's calls. That a route passes in the merges or the token that you sent, and reports a refusal as it should, is only tested.
+These stop at the ledger's calls. That a route passes in the merges or the tokens that you sent, that a proposal is saved, shown and approved with the same `retracts`, and that a refusal has the right code and `field`, is only tested.
 
 **Of the rows that a publication hands over to be saved,** together with all of the vocabulary's others, including the retracted ones that it didn't load:
 - They make exactly one new version, and leave the table of every earlier one as it was.
@@ -88,13 +106,13 @@ These stop at the SQL. Loading just the latest version's rows, writing the new o
 ## What's checked at run time
 - A ledger's rules are checked as it's loaded for a change. Once it's saved, the new version's rows are read back, compared and checked again before the commit.
 - Each download checks that its rows came in order of position, that the table has as many merges as when it was published, and that it keeps the rules on inputs and duplicates. If not, it gets a 500 and no file. The checks on order and on the rules are proved to pass just when they should, and to come before every file.
-- The database refuses to change or delete a published version or its merges. It also keeps versions numbered from 1 with no gaps, checks each new one's counts against its merges, and has a version for a proposal just when that's approved. That holds whichever program asks, unless that one drops or disables the rules.
+- The database refuses to change or delete a published version or its merges. It also keeps versions numbered from 1 with no gaps, checks each new one's counts against its merges, and has a version for a proposal just when that's approved. That version has to add and retract as many merges as the proposal does. That holds whichever program asks, unless that one drops or disables the rules.
 
 ## What's only tested
 The SQL, the other HTTP routes, the names in the history, roles and keys, keeping teams apart, the other quotas, and what happens when people act at once or the server fails partway.
-- src/model.tests draws proposals, reviews, retractions, repeats and restarts, and sends them through the routes and Postgres. It compares each reply with a plain model, and after each publication every download so far and the history.
+- src/model.tests draws proposals, prunings, reviews, retractions, repeats and restarts, and sends them through the routes and Postgres. It compares each reply with a plain model, and after each publication every download so far and the history.
 - src/access.tests tries every route as another team, as each role and as someone who has left, and searches for requests that break one of the database's rules or get a 500. For a vocabulary's routes, it also tests that no status or body tells an outsider what exists, or tells a key about an open proposal.
-- test/quotas.py reaches the quotas of merges and bytes on the built server, also with two proposals that only fit apart, and makes room by retracting. src/upgrade.tests starts on an older build's full vocabulary. Scenes race for the last team, vocabulary and open proposal.
+- test/quotas.py reaches the quotas of merges and bytes on the built server, also with two proposals that only fit apart, makes room by retracting, and swaps merges in a full vocabulary. src/upgrade.tests starts on an older build's full vocabulary, and on its open proposal. Scenes race for the last team, vocabulary and open proposal, and race prunings with other approvals.
 - src/script_keys.tests draws keys, roles and departures in two teams, and checks whose each listed key is.
 - src/turns.tests piles writes up behind a 90 s publication. They all have to succeed, and other teams have to be answered at once.
-- test/real_size.py takes 50,000 merges through the built server, test/many_versions.py checks that a merge costs no more after many versions, and test/past_is_not_read.py that changes and recent downloads don't read merges that were retracted earlier. The gate doesn't run slow/largest.py, which fills vocabularies to their limits, or slow/long_past.py, which uses one after 600,000 retractions.
+- test/real_size.py takes 50,000 merges through the built server and prunes 1,000 of 32,000, test/many_versions.py checks that a merge costs no more after many versions, and test/past_is_not_read.py that changes and recent downloads don't read merges that were retracted earlier. The gate doesn't run slow/largest.py, which fills vocabularies to their limits, slow/pruning.py, which times a pruning and makes the largest ones, or slow/long_past.py, which uses one after 600,000 retractions.
