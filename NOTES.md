@@ -1,23 +1,28 @@
 # Notes
 
 ## Open questions about the spec
-None.
+- **What should a vocabulary's old name do after a rename?** The ticket doesn't say. Jobs pin a version by a path that has the name in it, so giving that name to another vocabulary would change what they download (rule 4), or what a reviewer approves (rule 9). So the old name goes on working and stays taken, unless the vocabulary had no proposal or version yet. The price is that a team can't reuse such a name, or swap two.
 
 ## What must always hold
 1. The ranks in a version run from zero upward, with no gaps or repeats.
 2. Each merge's inputs are base bytes, or tokens that merges of lower rank make.
 3. No two merges in a version make the same token.
-4. A version that I've pinned never changes. Every approved proposal and every retraction makes a new one.
+4. A version that I've pinned never changes, even if its vocabulary is renamed. Every approved proposal and every retraction makes a new one.
 5. A retraction, direct or proposed, takes out only the merges that I named and, if I asked for it, those that depend on them. The rest keep their order.
 6. The history keeps every merge, retracted or not, and says who added and who retracted it.
 7. Nobody outside my team sees or changes its vocabularies, and a script's key only fetches published versions.
 8. No version has more than 300,000 merges or 8 MiB of tokens, and merges that stay within both are never refused for room.
 9. An approval takes out exactly the merges that the proposal showed its reviewer and adds exactly its new ones, in one version, or else changes nothing.
+10. Under its new name, a vocabulary has all the versions, proposals and history that it had before.
+11. A rename changes no other vocabulary, and a refused one changes nothing.
 
 ## Other rules
 - A team always has an owner, so its last one can't leave or step down.
 - An owner adds people by their exact account name, without asking them. Anyone but the last owner may leave, and that one can hand the team on first.
 - A vocabulary belongs to one team. Others get it by being added as members, or through one of the team's keys.
+- Only an owner renames a vocabulary. That publishes no version, and changes no proposal or number.
+- A vocabulary keeps each name that it has had since its first proposal. All of its routes work under any of them, it may go back to one, and no other vocabulary in the team can take one. A name that it gave up before then is free.
+- Under a former name, a vocabulary that has no version yet has no list of versions either, so that a key can't tell that it has a proposal.
 - Approving a proposal publishes it, and one may approve one's own. A rejected proposal makes no version, and is kept. A direct retraction needs no review.
 - A token is known by its bytes, so `ab`+`c` and `a`+`bc` make the same token.
 - A proposal is approved or refused as a whole. Its new merges have to fit what it would leave of the latest version, and have room there, both when it's made and when it's approved, so it can't build on another proposal that's still open. One that no longer fits stays open.
