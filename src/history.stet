@@ -51,8 +51,8 @@ fn list_history(
   filter: Filter,
   paging: owned.Wanted<1_000>,
 ) -> Page<Item> {
-  _ = vocabularies.find(edit tx, reader, name)
-  published = versions.versions(reader, name)
+  id = vocabularies.find(edit tx, reader, name).id
+  published = versions.versions(reader, id)
 
   // In a plain join, Postgres may read all of the vocabulary's versions for each merge. The `limit`
   // makes it look each one up by its number.
@@ -67,7 +67,7 @@ fn list_history(
       select * from {published} version where number = entry.added_in limit 1) addition
     left join lateral (
       select * from {published} version where number = entry.retracted_in limit 1) retraction on true
-    where vocabulary = {name}
+    where vocabulary = {id}
     """
 
   if filter.token is some(token) { rows = rows.where("token = {token}") }

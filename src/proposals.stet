@@ -15,7 +15,7 @@ import ./pruning { Pruned, has_gone_stale }
 import ./publishing { Credit, Published, is_within_quotas }
 import ./retractions { HasDependents, Outcome }
 import ./tokens { Token }
-import ./vocabularies { Name, Note }
+import ./vocabularies { Name, Note, VocabularyId }
 
 pub fn add_routes(edit router: http.Router<Text>) {
   // One proposal may bring a whole tokenizer. It's read during one of its team's turns, so it can't
@@ -59,7 +59,8 @@ fn propose(researcher: Researcher, edit tx: Tx, name: Name, new: NewProposal) ->
     )
   }
 
-  ledger = publishing.load(edit tx, researcher, name)
+  id = vocabularies.find(edit tx, researcher, name).id
+  ledger = publishing.load(edit tx, researcher, id)
   retracts = pruning.plan(ledger, new.retract, new.with_dependents) catch Refusal(refused) {
     match refused {
       :not_in_table(at) => fail error.with_field(retractions.no_such_merge(), "retract[{at}]")
@@ -74,7 +75,7 @@ fn propose(researcher: Researcher, edit tx: Tx, name: Name, new: NewProposal) ->
     fail refusal(fault, ledger.merge_count() - retracted.size, new.merges)
   }
 
-  earlier = access.proposals(researcher).where("vocabulary = {name}")
+  earlier = access.proposals(researcher).where("vocabulary = {id}")
   open_count =
     row.required(tx.one<Int>("select count(*) from {earlier} where status = {Status.open}"))
   if open_count >= max_open {
@@ -87,7 +88,7 @@ fn propose(researcher: Researcher, edit tx: Tx, name: Name, new: NewProposal) ->
     insert into {access.writable_proposals(researcher)}
       (vocabulary, number, merges, merge_count, retracts, retract_count, based_on, note,
         proposed_by, status)
-    values ({name}, {number}, {json.AsText(new.merges)}, {new.merges.size},
+    values ({id}, {number}, {json.AsText(new.merges)}, {new.merges.size},
       {json.AsText(retracts)}, {retracts.size}, {based_on}, {new.note},
       {researcher.caller.id}, {Status.open})
     """)
@@ -113,7 +114,7 @@ data Summary is Json, Row {
   review_note: Text?,
 }
 
-fn summaries(reader: Reader, name: Name) -> sql.Rows<Summary> {
+fn summaries(reader: Reader, id: VocabularyId) -> sql.Rows<Summary> {
   """
     select number, status, merge_count, retract_count, based_on, note,
       proposer.name as proposed_by, proposed_at,
@@ -121,7 +122,7 @@ fn summaries(reader: Reader, name: Name) -> sql.Rows<Summary> {
     from {access.proposals(reader)}
     join {access.people(reader)} proposer on proposer.id = proposal.proposed_by
     left join {access.people(reader)} reviewer on reviewer.id = proposal.reviewed_by
-    where vocabulary = {name}
+    where vocabulary = {id}
     """
 }
 
@@ -134,8 +135,8 @@ fn list_proposals(
   filter: Filter,
   paging: owned.Wanted<100>,
 ) -> Page<Summary> {
-  _ = vocabularies.find(edit tx, reader, name)
-  var rows = summaries(reader, name)
+  id = vocabularies.find(edit tx, reader, name).id
+  var rows = summaries(reader, id)
   if filter.status is some(status) { rows = rows.where("status = {status}") }
   tx.page<Summary>(rows, "number", paging.page())
 }
@@ -159,10 +160,11 @@ data Proposal is Json {
 }
 
 fn show_proposal(reader: Reader, edit tx: Tx, name: Name, number: Int) -> Proposal {
+  id = vocabularies.find(edit tx, reader, name).id
   summary = error.found(
-    tx.one<Summary>("select * from {summaries(reader, name)} proposal where number = {number}")
+    tx.one<Summary>("select * from {summaries(reader, id)} proposal where number = {number}")
   )
-  Contents { merges, retracts, .. } = contents_of(edit tx, reader, name, number)
+  Contents { merges, retracts, .. } = contents_of(edit tx, reader, id, number)
   Proposal {
     summary: format.Flat(summary),
     merges: merges.value,
@@ -177,8 +179,13 @@ data Contents is Row {
   based_on: Int?,
 }
 
-fn contents_of<least>(edit tx: Tx, member: InTeam<least>, name: Name, number: Int) -> Contents {
-  proposal = access.proposals(member).where("vocabulary = {name} and number = {number}")
+fn contents_of<least>(
+  edit tx: Tx,
+  member: InTeam<least>,
+  id: VocabularyId,
+  number: Int,
+) -> Contents {
+  proposal = access.proposals(member).where("vocabulary = {id} and number = {number}")
   row.required(tx.one<Contents>("select merges, retracts, based_on from {proposal}"))
 }
 
@@ -194,8 +201,9 @@ fn approve(
   number: Int,
   review: Review,
 ) -> Created<Published> {
-  origin = close(edit tx, researcher, name, number, :approved, review)
-  contents = contents_of(edit tx, researcher, name, number)
+  id = vocabularies.find(edit tx, researcher, name).id
+  origin = close(edit tx, researcher, id, number, :approved, review)
+  contents = contents_of(edit tx, researcher, id, number)
   retracted = contents.retracts.value.map(each => each.merge)
   credit = Credit {
     author: origin.proposed_by,
@@ -204,7 +212,7 @@ fn approve(
     approved_by: researcher.caller.id,
   }
 
-  Created(publishing.publish(edit tx, researcher, name, credit, ledger => {
+  Created(publishing.publish(edit tx, researcher, id, credit, ledger => {
     carry_out(edit ledger, contents.based_on, retracted, contents.merges.value)
   }))
 }
@@ -257,7 +265,8 @@ fn refusal(fault: Fault, first_new_rank: Int, added: [Merge]) -> error.Error {
 }
 
 fn reject(researcher: Researcher, edit tx: Tx, name: Name, number: Int, review: Review) {
-  _ = close(edit tx, researcher, name, number, :rejected, review)
+  id = vocabularies.find(edit tx, researcher, name).id
+  _ = close(edit tx, researcher, id, number, :rejected, review)
 }
 
 data Origin is Row { status: Status, proposed_by: Text, note: Text }
@@ -266,13 +275,12 @@ data Origin is Row { status: Status, proposed_by: Text, note: Text }
 fn close(
   edit tx: Tx,
   researcher: Researcher,
-  name: Name,
+  id: VocabularyId,
   number: Int,
   outcome: Status,
   review: Review,
 ) -> Origin {
-  proposal =
-    access.writable_proposals(researcher).where("vocabulary = {name} and number = {number}")
+  proposal = access.writable_proposals(researcher).where("vocabulary = {id} and number = {number}")
   origin = error.found(tx.one<Origin>("select status, proposed_by, note from {proposal}"))
   if origin.status is not :open {
     fail error.conflict("that proposal has been reviewed", code: "already_reviewed")

@@ -8,7 +8,7 @@ import server/db { Tx }
 import ./access { InTeam, Researcher }
 import ./ledger { Entry, Ledger, is_in_force, table_of }
 import ./merges { Merge, all_but, bytes_made_by, is_sound }
-import ./vocabularies
+import ./vocabularies { VocabularyId }
 
 // ## The rows of a ledger
 
@@ -132,8 +132,13 @@ spec fn is_in_order(rows: [Placed]) -> Bool {
 }
 
 // Each half has an index, which leaves out the merges that were retracted before this version.
-fn select_rows<least>(edit tx: Tx, member: InTeam<least>, name: Str, version: Int) -> List<Placed> {
-  added = access.merges(member).where("vocabulary = {name} and added_in <= {version}")
+fn select_rows<least>(
+  edit tx: Tx,
+  member: InTeam<least>,
+  id: VocabularyId,
+  version: Int,
+) -> List<Placed> {
+  added = access.merges(member).where("vocabulary = {id} and added_in <= {version}")
   tx.all<Placed>("""
     select * from {added} where retracted_in is null
     union all select * from {added} where retracted_in > {version}
@@ -157,33 +162,38 @@ fn entries_in(take rows: List<Placed>) -> List<Entry>? {
 }
 
 // Returns the entries that were in force in a version, in order.
-pub fn entries<least>(edit tx: Tx, member: InTeam<least>, name: Str, version: Int) -> List<Entry> {
+pub fn entries<least>(
+  edit tx: Tx,
+  member: InTeam<least>,
+  id: VocabularyId,
+  version: Int,
+) -> List<Entry> {
   claim if succeeds {
     any select_rows<least>(_, _, selected, selected_version) returned rows {
-      selected == name
+      selected == id
         and selected_version == version
         and is_in_order(rows)
         and result == rows.map(row => row.entry)
     }
   }
 
-  entries_in(select_rows(edit tx, member, name, version)) else fail damaged()
+  entries_in(select_rows(edit tx, member, id, version)) else fail damaged()
 }
 
-fn select_stored(edit tx: Tx, researcher: Researcher, name: Str) -> Stored {
-  latest = vocabularies.find(edit tx, researcher, name).latest_version
+fn select_stored(edit tx: Tx, researcher: Researcher, id: VocabularyId) -> Stored {
+  latest = vocabularies.latest_version(edit tx, researcher, id)
   next_position = tx.one<Int>("""
-    select position + 1 from {access.merges(researcher)} where vocabulary = {name}
+    select position + 1 from {access.merges(researcher)} where vocabulary = {id}
     order by position desc limit 1
     """)
     else 0
-  Stored { latest, rows: select_rows(edit tx, researcher, name, latest), next_position }
+  Stored { latest, rows: select_rows(edit tx, researcher, id, latest), next_position }
 }
 
 // Returns the ledger of a vocabulary's latest version, which stays current while the researcher's
 // change has the team locked.
-pub fn load(edit tx: Tx, researcher: Researcher, name: Str) -> Ledger {
-  select_stored(edit tx, researcher, name).ledger() else fail damaged()
+pub fn load(edit tx: Tx, researcher: Researcher, id: VocabularyId) -> Ledger {
+  select_stored(edit tx, researcher, id).ledger() else fail damaged()
 }
 
 // ## Quotas
@@ -217,8 +227,8 @@ pub data Credit is Row {
 
 pub data Published is Json, Row { number: Int, merge_count: Int, added: Int, retracted: Int }
 
-data MergeRow is Row { vocabulary: Text, placed: Placed }
-data VersionRow is Row { vocabulary: Text, published: Published, credit: Credit }
+data MergeRow is Row { vocabulary: VocabularyId, placed: Placed }
+data VersionRow is Row { vocabulary: VocabularyId, published: Published, credit: Credit }
 
 spec fn keeps_versions(before: [Entry], after: [Entry], latest_before: Int) -> Bool {
   every version: Int {
@@ -300,46 +310,42 @@ fn Stored.publish<E>(edit self, change: pure fn(edit Ledger) fails E | error.Err
   writes
 }
 
-// Saves the one new version that `change` makes, while the researcher has the team locked. It fails
-// with 404 if the team has no such vocabulary, and saves nothing if `change` fails.
+// Saves the one new version that `change` makes, while the researcher has the team locked. It saves
+// nothing if `change` fails.
 pub fn publish<E>(
   edit tx: Tx,
   researcher: Researcher,
-  name: Str,
+  id: VocabularyId,
   credit: Credit,
   change: pure fn(edit Ledger) fails E | error.Error,
 ) -> Published {
-  var stored = select_stored(edit tx, researcher, name)
+  var stored = select_stored(edit tx, researcher, id)
   writes = stored.publish(change)
-  save(edit tx, researcher, name, credit, writes)
+  save(edit tx, researcher, id, credit, writes)
 
   // The proofs can't see the SQL, so this tests what it did.
-  saved = select_stored(edit tx, researcher, name)
+  saved = select_stored(edit tx, researcher, id)
   if saved != stored or saved.ledger() is none { fail damaged() }
   writes.published
 }
 
-fn save(edit tx: Tx, researcher: Researcher, name: Str, credit: Credit, writes: Writes) {
+fn save(edit tx: Tx, researcher: Researcher, id: VocabularyId, credit: Credit, writes: Writes) {
   (published, merges) = (writes.published, access.writable_merges(researcher))
-  _ = tx.insert_all(merges, writes.added.map(placed => MergeRow { vocabulary: name, placed }))
+  _ = tx.insert_all(merges, writes.added.map(placed => MergeRow { vocabulary: id, placed }))
 
   // These rows are all there already. A conflict is always found by the primary key, where an
   // `update` might be planned to read the whole past for each of them.
   _ = tx.insert_all(
     merges,
-    writes.retracted.map(placed => MergeRow { vocabulary: name, placed }),
+    writes.retracted.map(placed => MergeRow { vocabulary: id, placed }),
     on_conflict: "(team, vocabulary, position) do update set retracted_in = {published.number}",
   )
 
-  tx.insert(access.writable_versions(researcher), VersionRow {
-    vocabulary: name,
-    published,
-    credit,
-  })
+  tx.insert(access.writable_versions(researcher), VersionRow { vocabulary: id, published, credit })
 
   tx.must_change("""
     update {access.writable_vocabularies(researcher)} set latest_version = {published.number}
-    where name = {name}
+    where name = {id}
     """)
 }
 

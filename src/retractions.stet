@@ -71,13 +71,14 @@ fn retract(
   wanted: Retraction,
 ) -> Outcome<Published> {
   // The team is locked, so this stays the latest until the commit.
-  latest = vocabularies.find(edit tx, researcher, name).latest_version
+  found = vocabularies.find(edit tx, researcher, name)
+  latest = found.vocabulary.latest_version
   if wanted.if_latest is some(expected) and expected != latest {
     fail error.conflict("that isn't the latest version", code: "not_latest")
   }
 
   credit = Credit { author: researcher.caller.id, note: wanted.note }
-  published = publishing.publish(edit tx, researcher, name, credit, ledger => {
+  published = publishing.publish(edit tx, researcher, found.id, credit, ledger => {
     ledger.retract(wanted.token, wanted.with_dependents)
   }) catch Refusal(refusal) {
     match refusal {

@@ -11,7 +11,7 @@ import ./ledger { table_of }
 import ./merges { Merge, first_fault, is_sound }
 import ./publishing
 import ./table_file { file_of }
-import ./vocabularies { Name }
+import ./vocabularies { Name, VocabularyId }
 
 pub fn add_routes(edit router: http.Router<Text>) {
   // These are the only routes that take a script's key.
@@ -35,14 +35,14 @@ pub data Version is Json, Row {
 }
 
 // Returns a vocabulary's versions, with people's names in place of their ids.
-pub fn versions(reader: Reader, name: Name) -> sql.Rows<Version> {
+pub fn versions(reader: Reader, id: VocabularyId) -> sql.Rows<Version> {
   """
     select number, merge_count, added, retracted, author.name as author, note, proposal,
       approver.name as approved_by, published_at
     from {access.versions(reader)}
     join {access.people(reader)} author on author.id = version.author
     left join {access.people(reader)} approver on approver.id = version.approved_by
-    where vocabulary = {name}
+    where vocabulary = {id}
     """
 }
 
@@ -52,13 +52,17 @@ fn list_versions(
   name: Name,
   paging: owned.Wanted<100>,
 ) -> Page<Version> {
-  _ = vocabularies.find(edit tx, reader, name)
-  tx.page<Version>(versions(reader, name), "number", paging.page())
+  id = vocabularies.find(edit tx, reader, name).id
+  tx.page<Version>(versions(reader, id), "number", paging.page())
 }
 
 fn show_version(reader: Reader, edit tx: Tx, name: Name, number: Int) -> Version {
+  find(edit tx, reader, vocabularies.find(edit tx, reader, name).id, number)
+}
+
+fn find(edit tx: Tx, reader: Reader, id: VocabularyId, number: Int) -> Version {
   error.found(
-    tx.one<Version>("select * from {versions(reader, name)} version where number = {number}")
+    tx.one<Version>("select * from {versions(reader, id)} version where number = {number}")
   )
 }
 
@@ -66,7 +70,9 @@ fn download(reader: Reader, edit tx: Tx, name: Name, number: Int) -> http.Respon
   // The body is the table of the version that was asked for, and that table keeps the rules.
   claim if succeeds {
     any publishing.entries<0>(_, _, loaded, loaded_version) returned entries {
-      loaded == name
+      (any vocabularies.find<0>(_, _, sought) returned found {
+        sought == name and found.id == loaded
+      })
         and loaded_version == number
         and result.bytes() is some(body)
         and body == file_of(table_of(entries, number))
@@ -74,8 +80,9 @@ fn download(reader: Reader, edit tx: Tx, name: Name, number: Int) -> http.Respon
     }
   }
 
-  version = show_version(reader, edit tx, name, number)
-  pinned = ledger.table_at(publishing.entries(edit tx, reader, name, number), number)
+  id = vocabularies.find(edit tx, reader, name).id
+  version = find(edit tx, reader, id, number)
+  pinned = ledger.table_at(publishing.entries(edit tx, reader, id, number), number)
   if not version.could_have(pinned) {
     fail error.other("a published version's stored merges are damaged")
   }

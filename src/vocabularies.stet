@@ -38,9 +38,23 @@ pub Vocabulary is Row
 // A vocabulary is never deleted, so a repeated reply may always show its name.
 pub Vocabulary is row_ids.Searchable { skip name }
 
+// What a vocabulary's proposals, versions and merges know it by, within its team.
+pub type VocabularyId = distinct Text
+pub VocabularyId is Row
+
+pub data Found is Row { id: VocabularyId, vocabulary: Vocabulary }
+
+fn all<least>(member: InTeam<least>) -> sql.Rows<Found> {
+  "select name as id, name, latest_version from {access.vocabularies(member)}"
+}
+
 // Fails with 404 if the team has no such vocabulary.
-pub fn find<least>(edit tx: Tx, member: InTeam<least>, name: Str) -> Vocabulary {
-  error.found(tx.one<Vocabulary>("select * from {access.vocabularies(member)} where name = {name}"))
+pub fn find<least>(edit tx: Tx, member: InTeam<least>, name: Str) -> Found {
+  error.found(tx.one<Found>("select * from {all(member)} found where id = {name}"))
+}
+
+pub fn latest_version(edit tx: Tx, researcher: Researcher, id: VocabularyId) -> Int {
+  row.required(tx.one<Int>("select latest_version from {all(researcher)} found where id = {id}"))
 }
 
 data NewVocabulary is Json { name: Name }
@@ -65,5 +79,5 @@ fn list_vocabularies(reader: Reader, edit tx: Tx, paging: owned.Wanted<100>) -> 
 }
 
 fn show_vocabulary(reader: Reader, edit tx: Tx, name: Name) -> Vocabulary {
-  find(edit tx, reader, name)
+  find(edit tx, reader, name).vocabulary
 }
