@@ -153,6 +153,22 @@ pub fn writable_vocabularies(researcher: Researcher) -> sql.Writable<Vocabularie
   Vocabularies.writable(researcher.team)
 }
 
+pub fn renamable_vocabularies(owner: Owner) -> sql.Writable<Vocabularies> {
+  Vocabularies.writable(owner.team)
+}
+
+pub type Aliases {}
+
+Aliases is tables.OfTenant {
+  name = "alias"
+  tenant_column = "team"
+  fixed = ["name", "vocabulary"]
+}
+
+pub fn aliases<least>(member: InTeam<least>) -> sql.Rows<Aliases> { Aliases.readable(member.team) }
+
+pub fn writable_aliases(owner: Owner) -> sql.Writable<Aliases> { Aliases.writable(owner.team) }
+
 pub type Proposals {}
 
 Proposals is tables.OfTenant {

@@ -43,6 +43,7 @@ fn set_up_team(name: Str) -> Customer {
     refused: [
       (researcher, "/teams/:team/keys/*"),
       (researcher, "PUT DELETE /teams/:team/members/*"),
+      (researcher, "POST /teams/:team/vocabularies/:name/rename"),
       (reader, "/teams/:team/keys/*"),
       (reader, "POST PUT DELETE /teams/:team/*"),
       (script, "/teams/* except /teams/:team/vocabularies/:name/versions/*"),

@@ -222,5 +222,28 @@ pub Migrations is db.Schema {
             and proposal.merge_count = new.added and proposal.retract_count = new.retracted)
         """,
     ),
+
+    // A vocabulary's rows refer to its `name`, which therefore stays, and serves as its id. Each
+    // name that it's given later is an alias, and `renamed_to` is the one that it has now.
+    db.step(
+      "create_alias",
+      """
+        create table alias (
+          team text not null,
+          name text not null,
+          vocabulary text not null,
+          primary key (team, name),
+          unique (vocabulary, name, team),
+          foreign key (team, vocabulary) references vocabulary)
+        """,
+    ),
+    db.step(
+      "add_vocabulary_renamed_to",
+      """
+        alter table vocabulary
+          add column renamed_to text,
+          add foreign key (team, name, renamed_to) references alias (team, vocabulary, name)
+        """,
+    ),
   ]
 }

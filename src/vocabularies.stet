@@ -8,12 +8,13 @@ import server/owned
 import server/row
 import server/row_ids
 import server/verbs { Verbs }
-import ./access { InTeam, Reader, Researcher }
+import ./access { InTeam, Owner, Reader, Researcher }
 
 pub fn add_routes(edit router: http.Router<Text>) {
   router.change("POST /teams/:team/vocabularies", add_vocabulary)
   router.query("GET /teams/:team/vocabularies", list_vocabularies)
   router.query("GET /teams/:team/vocabularies/:name", show_vocabulary)
+  router.change("POST /teams/:team/vocabularies/:name/rename", rename)
 }
 
 const max_per_team = 1_000
@@ -45,39 +46,70 @@ pub VocabularyId is Row
 pub data Found is Row { id: VocabularyId, vocabulary: Vocabulary }
 
 fn all<least>(member: InTeam<least>) -> sql.Rows<Found> {
-  "select name as id, name, latest_version from {access.vocabularies(member)}"
+  """
+    select name as id, coalesce(renamed_to, name) as name, latest_version
+    from {access.vocabularies(member)}
+    """
+}
+
+// Returns the vocabulary that has this name now, or that has kept it from before a rename.
+fn holder_of<least>(edit tx: Tx, member: InTeam<least>, name: Str) -> Found? {
+  tx.one<Found>("""
+    select * from {all(member)} found
+    where id = coalesce((select vocabulary from {access.aliases(member)} where name = {name}), {name})
+    """)
 }
 
 // Fails with 404 if the team has no such vocabulary.
 pub fn find<least>(edit tx: Tx, member: InTeam<least>, name: Str) -> Found {
-  error.found(tx.one<Found>("select * from {all(member)} found where id = {name}"))
+  error.found(holder_of(edit tx, member, name))
 }
 
 pub fn latest_version(edit tx: Tx, researcher: Researcher, id: VocabularyId) -> Int {
   row.required(tx.one<Int>("select latest_version from {all(researcher)} found where id = {id}"))
 }
 
-data NewVocabulary is Json { name: Name }
+data NewName is Json { name: Name }
 
-fn add_vocabulary(researcher: Researcher, edit tx: Tx, new: NewVocabulary) -> Created<Vocabulary> {
+fn name_taken() -> error.Error {
+  error.conflict("the team has a vocabulary of that name", code: "name_taken")
+}
+
+fn add_vocabulary(researcher: Researcher, edit tx: Tx, new: NewName) -> Created<Vocabulary> {
   count = row.required(tx.one<Int>("select count(*) from {access.vocabularies(researcher)}"))
   if count >= max_per_team {
     fail error.conflict("the team has too many vocabularies", code: "over_quota")
   }
 
-  added = tx.execute_one<Vocabulary>("""
-    insert into {access.writable_vocabularies(researcher)} (name) values ({new.name})
-    on conflict (team, name) do nothing returning *
-    """)
-  Created(
-    added else fail error.conflict("the team has a vocabulary of that name", code: "name_taken")
-  )
+  // The team is locked, so the name stays free until the commit.
+  if holder_of(edit tx, researcher, new.name) is not none { fail name_taken() }
+
+  Created(row.required(tx.execute_one<Vocabulary>("""
+    insert into {access.writable_vocabularies(researcher)} (name) values ({new.name}) returning *
+    """)))
 }
 
 fn list_vocabularies(reader: Reader, edit tx: Tx, paging: owned.Wanted<100>) -> Page<Vocabulary> {
-  tx.page<Vocabulary>(access.vocabularies(reader), "name", paging.page())
+  rows: sql.Rows<Vocabulary> = "select name, latest_version from {all(reader)} found"
+  tx.page<Vocabulary>(rows, "name", paging.page())
 }
 
 fn show_vocabulary(reader: Reader, edit tx: Tx, name: Name) -> Vocabulary {
   find(edit tx, reader, name).vocabulary
+}
+
+// Jobs and reviewers hold paths that have the old name in them, so it stays with the vocabulary.
+fn rename(owner: Owner, edit tx: Tx, name: Name, new: NewName) -> Vocabulary {
+  Found { id, vocabulary } = find(edit tx, owner, name)
+  if new.name == vocabulary.name { return vocabulary }
+  if holder_of(edit tx, owner, new.name) is some(holder) and holder.id != id { fail name_taken() }
+
+  tx.execute("""
+    insert into {access.writable_aliases(owner)} (name, vocabulary) values ({new.name}, {id})
+    on conflict (team, name) do nothing
+    """)
+  tx.must_change(
+    "update {access.renamable_vocabularies(owner)} set renamed_to = {new.name} where name = {id}"
+  )
+  Vocabulary { ..vocabulary, name: new.name }
 }

@@ -1,8 +1,12 @@
 import tasks
-import server/scenarios { TestClient }
+import server/scenarios { Reply, TestClient, kill, start }
 import ./accounts { racers, sign_up }
 import ./main { with_server }
+import ./proposals { approval, new_proposal, new_pruning, publish }
+import ./retractions { retraction }
+import ./script_keys { new_key, script_with }
 import ./teams { new_member, new_team }
+import ./versions { downloaded }
 
 with scenarios
 
@@ -52,5 +56,196 @@ test "a team has up to 1,000 vocabularies, even if the last few are added at onc
     expect statuses.sorted() == [201, 409, 409]
     expect ann.post("{team}/vocabularies", `{"name":"more"}`).text_at("error") == "over_quota"
     expect try_adding(ann, other_team, "more") == 201
+  })
+}
+
+// ## Renaming
+
+pub fn renaming(client: TestClient, vocabulary: Str, name: Str) -> Reply {
+  client.post("{vocabulary}/rename", json.object().put("name", name).finish())
+}
+
+// Returns the new path of a vocabulary that's renamed.
+pub fn renamed(owner: TestClient, vocabulary: Str, name: Str) -> Text {
+  expect renaming(owner, vocabulary, name).text_at("name") == name
+  "{vocabulary.cut_last('/').0}/{name}"
+}
+
+data Lab { ann: TestClient, bob: TestClient, cyd: TestClient, script: TestClient, team: Text }
+
+fn Lab.path(self, name: Str) -> Text { "{@team}/vocabularies/{name}" }
+
+// Returns each listed vocabulary's name and latest version, as in "french:0 test2:2".
+fn Lab.listed(self) -> Text {
+  items = json.decode<List<Vocabulary>>(@cyd.get("{@team}/vocabularies").json_at("items"))
+  items.map(item => "{item.name}:{item.latest_version}").join(" ")
+}
+
+// Its `french` is empty, and its `test2` has two versions and an open proposal.
+fn new_lab() -> Lab {
+  ann = sign_up("ann")
+  team = new_team(ann)
+  (bob, cyd) = (new_member(ann, team, "bob", "researcher"), new_member(ann, team, "cyd", "reader"))
+  _ = new_vocabulary(ann, team, "french")
+  test2 = new_vocabulary(ann, team, "test2")
+  _ = approval(ann, new_proposal(bob, test2, "t+h th+e i+n"))
+  _ = retraction(bob, test2, "in")
+  _ = new_pruning(bob, test2, "the", "a+n")
+  Lab { script: script_with(new_key(ann, team)), ann, bob, cyd, team }
+}
+
+// Returns the body of every read below a lab's `test2`, by one of its paths.
+fn Lab.contents(self, vocabulary: Str) -> List<Text> {
+  var paths: List<Text> = ["history", "proposals", "versions"]
+  for number in 1..=2 {
+    paths += ["proposals/{number}", "versions/{number}", "versions/{number}/merges.csv"]
+  }
+
+  paths.map(path => {
+    reply = @cyd.get("{vocabulary}/{path}")
+    expect reply.status() == 200
+    reply.body
+  })
+}
+
+test "a renamed vocabulary is listed once, in its new name's place" {
+  with_server(() => {
+    lab = new_lab()
+    expect lab.listed() == "french:0 test2:2"
+    reply = renaming(lab.ann, lab.path("test2"), "english")
+    expect reply.status() == 200 and reply.body == `{"name":"english","latest_version":2}`
+    expect lab.cyd.get(lab.path("english")).body == reply.body
+    expect lab.listed() == "english:2 french:0"
+
+    next = lab.cyd.get("{lab.team}/vocabularies?limit=1").text_at("next")
+    expect lab.cyd.get("{lab.team}/vocabularies?after={next}").json_at("items")
+      == `[{"name":"french","latest_version":0}]`
+  })
+}
+
+test "a renamed vocabulary has the versions, proposals and history that it had" {
+  with_server(() => {
+    lab = new_lab()
+    before = lab.contents(lab.path("test2"))
+    english = renamed(lab.ann, lab.path("test2"), "english")
+    expect lab.contents(english) == before
+
+    file = lab.script.get("{english}/versions/1/merges.csv")
+    expect file.header("content-disposition").contains("english-v1.csv")
+    expect file.body
+      == "rank,left,right,token\r\n0,74,68,7468\r\n1,7468,65,746865\r\n2,69,6e,696e\r\n"
+
+    versions = lab.script.get("{english}/versions")
+    expect versions.int_at("items.size") == 2
+    expect versions.int_at("items.0.number") == 1 and versions.int_at("items.1.number") == 2
+
+    history = lab.cyd.get("{english}/history")
+    expect history.int_at("items.size") == 3
+    for at in 0..3 {
+      expect history.text_at("items.{at}.added_by") == "bob"
+      expect history.text_at("items.{at}.approved_by") == "ann"
+    }
+
+    expect history.int_at("items.2.retracted_in") == 2
+    expect history.text_at("items.2.retracted_by") == "bob"
+  })
+}
+
+test "an open proposal outlasts a rename, and the numbers go on" {
+  with_server(() => {
+    lab = new_lab()
+    english = renamed(lab.ann, lab.path("test2"), "english")
+    open = lab.cyd.get("{english}/proposals/2")
+    expect open.text_at("status") == "open" and open.int_at("based_on") == 2
+    expect open.json_at("retracts")
+      == `[{"rank":1,"left":"7468","right":"65","token":"746865","named":true}]`
+
+    expect approval(lab.ann, "{english}/proposals/2").body
+      == `{"number":3,"merge_count":2,"added":1,"retracted":1}`
+    expect downloaded(lab.script, english, 3) == "t+h a+n"
+    expect new_proposal(lab.bob, english, "o+n") == "{english}/proposals/3"
+    expect lab.bob.post("{english}/proposals/3/reject", "\{}").status() == 204
+    expect retraction(lab.bob, english, "an", if_latest: 3).int_at("number") == 4
+    expect lab.listed() == "english:4 french:0"
+  })
+}
+
+test "a rename that's refused, or is to the same name, changes nothing" {
+  with_server(() => {
+    lab = new_lab()
+    (ann, test2) = (lab.ann, lab.path("test2"))
+    before = lab.contents(test2)
+
+    taken = renaming(ann, test2, "french")
+    expect taken.status() == 409 and taken.text_at("error") == "name_taken"
+    for name in ["English", "", "a".repeat(65)] {
+      expect renaming(ann, test2, name).status() == 400
+    }
+
+    expect renaming(ann, lab.path("german"), "dutch").status() == 404
+
+    same = renaming(ann, test2, "test2")
+    expect same.status() == 200 and same.int_at("latest_version") == 2
+    expect lab.listed() == "french:0 test2:2" and lab.contents(test2) == before
+  })
+}
+
+test "only an owner renames, and other teams' names don't matter" {
+  with_server(() => {
+    (lab, dan) = (new_lab(), sign_up("dan"))
+    test2 = lab.path("test2")
+    for member in [lab.bob, lab.cyd] {
+      refused = renaming(member, test2, "english")
+      expect refused.status() == 403 and refused.text_at("error") == "wrong_role"
+    }
+
+    expect renaming(lab.script, test2, "english").status() == 401
+    expect renaming(dan, test2, "english").status() == 404
+    expect lab.listed() == "french:0 test2:2"
+
+    dans_team = new_team(dan)
+    (english, namesake) = (new_vocabulary(dan, dans_team), new_vocabulary(dan, dans_team, "test2"))
+    expect renaming(lab.ann, test2, "english").status() == 200
+    expect dan.get(english).body == `{"name":"english","latest_version":0}`
+    expect dan.get(namesake).body == `{"name":"test2","latest_version":0}`
+  })
+}
+
+test "a rename can be sent again under its key, and a second one outlasts a restart" {
+  with_server(() => {
+    lab = new_lab()
+    retrying = lab.ann.with_header("idempotency-key", "k")
+    first = renaming(retrying, lab.path("french"), "fr")
+    expect first.status() == 200 and first.body == `{"name":"fr","latest_version":0}`
+    repeat = renaming(retrying, lab.path("french"), "fr")
+    expect repeat.status() == 200 and repeat.body == first.body
+
+    _ = renamed(lab.ann, lab.path("fr"), "fr-2027")
+    kill()
+    start([])
+    expect renaming(retrying, lab.path("french"), "fr").body == first.body
+    expect lab.listed() == "fr-2027:0 test2:2"
+  })
+}
+
+test "a version that's pinned under a former name stays, since nothing else can take that name" {
+  with_server(() => {
+    lab = new_lab()
+    before = lab.contents(lab.path("test2"))
+    _ = renamed(lab.ann, renamed(lab.ann, lab.path("test2"), "english"), "en")
+
+    for name in ["test2", "english", "en"] {
+      expect try_adding(lab.bob, lab.team, name) == 409
+      expect renaming(lab.ann, lab.path("french"), name).text_at("error") == "name_taken"
+      expect lab.contents(lab.path(name)) == before
+      expect lab.cyd.get(lab.path(name)).text_at("name") == "en"
+      file = lab.script.get("{lab.path(name)}/versions/1/merges.csv")
+      expect file.header("content-disposition").contains("{name}-v1.csv")
+    }
+
+    // It may go back to either of them.
+    name = each("test2", "english")
+    expect lab.contents(renamed(lab.ann, lab.path("en"), name)) == before
+    expect lab.listed() == if name == "test2" { "french:0 test2:2" } else { "english:2 french:0" }
   })
 }
