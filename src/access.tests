@@ -8,7 +8,7 @@ import ./retractions { retraction }
 import ./script_keys { new_key, script_with }
 import ./teams { new_member }
 import ./versions { downloaded }
-import ./vocabularies { new_vocabulary }
+import ./vocabularies { new_vocabulary, renamed, renaming }
 
 with scenarios
 
@@ -72,6 +72,7 @@ fn replies_to(clients: [TestClient], vocabulary: Str) -> List<Text> {
       try_proposing(client, vocabulary, "t+h"),
       try_pruning(client, vocabulary, "th"),
       retraction(client, vocabulary, "th"),
+      renaming(client, vocabulary, "english"),
     ]
     for path in ["", "/history", "/proposals", "/versions"] {
       replies.push(client.get(vocabulary + path))
@@ -126,6 +127,20 @@ test "no reply to a team's key depends on a proposal that isn't published" {
     expect replies_to([script], vocabulary) == before
     _ = approval(ann, proposal)
     expect replies_to([script], vocabulary) != before
+  })
+}
+
+test "a former name doesn't tell a team's key that there's a proposal" {
+  with_server(() => {
+    ann = sign_up("ann")
+    team = teams.new_team(ann)
+    (empty, proposed_to) = (new_vocabulary(ann, team, "a"), new_vocabulary(ann, team, "b"))
+    _ = new_proposal(ann, proposed_to, "t+h")
+    _ = renamed(ann, empty, "c")
+    _ = renamed(ann, proposed_to, "d")
+
+    script = script_with(new_key(ann, team))
+    expect replies_to([script], proposed_to) == replies_to([script], empty)
   })
 }
 

@@ -223,8 +223,8 @@ pub Migrations is db.Schema {
         """,
     ),
 
-    // A vocabulary's rows refer to its `name`, which therefore stays, and serves as its id. Each
-    // name that it's given later is an alias, and `renamed_to` is the one that it has now.
+    // Once other rows refer to a vocabulary's `name`, that stays, and serves as its id. Each name
+    // that it's given later is an alias, and `renamed_to` is the one that it has now.
     db.step(
       "create_alias",
       """

@@ -98,18 +98,24 @@ fn show_vocabulary(reader: Reader, edit tx: Tx, name: Name) -> Vocabulary {
   find(edit tx, reader, name).vocabulary
 }
 
-// Jobs and reviewers hold paths that have the old name in them, so it stays with the vocabulary.
 fn rename(owner: Owner, edit tx: Tx, name: Name, new: NewName) -> Vocabulary {
   Found { id, vocabulary } = find(edit tx, owner, name)
   if new.name == vocabulary.name { return vocabulary }
   if holder_of(edit tx, owner, new.name) is some(holder) and holder.id != id { fail name_taken() }
 
-  tx.execute("""
-    insert into {access.writable_aliases(owner)} (name, vocabulary) values ({new.name}, {id})
-    on conflict (team, name) do nothing
-    """)
-  tx.must_change(
-    "update {access.renamable_vocabularies(owner)} set renamed_to = {new.name} where name = {id}"
-  )
+  // Jobs pin versions, and reviewers approve proposals, by paths that have the name in them. So the
+  // old name is only given up if there's neither. A first version always comes from a proposal.
+  proposals = access.proposals(owner).where("vocabulary = {id}")
+  own_row = access.renamable_vocabularies(owner).where("name = {id}")
+  if tx.one<Int>("select number from {proposals} limit 1") is none {
+    tx.must_change("update {own_row} set name = {new.name}")
+  } else {
+    tx.execute("""
+      insert into {access.writable_aliases(owner)} (name, vocabulary) values ({new.name}, {id})
+      on conflict (team, name) do nothing
+      """)
+    tx.must_change("update {own_row} set renamed_to = {new.name}")
+  }
+
   Vocabulary { ..vocabulary, name: new.name }
 }

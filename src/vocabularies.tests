@@ -249,3 +249,38 @@ test "a version that's pinned under a former name stays, since nothing else can 
     expect lab.listed() == if name == "test2" { "french:0 test2:2" } else { "english:2 french:0" }
   })
 }
+
+test "a name is free again if its vocabulary gave it up before any proposal" {
+  with_server(() => {
+    lab = new_lab()
+    (ann, french) = (lab.ann, lab.path("french"))
+    before = lab.contents(lab.path("test2"))
+    fr = renamed(ann, french, "fr")
+    expect ann.get(french).status() == 404
+    _ = publish(ann, fr, "l+e")
+
+    if each(true, false) {
+      _ = new_vocabulary(ann, lab.team, "french")
+      expect lab.listed() == "fr:1 french:0 test2:2"
+    } else {
+      expect lab.contents(renamed(ann, lab.path("test2"), "french")) == before
+      expect lab.listed() == "fr:1 french:2"
+    }
+
+    expect downloaded(lab.script, fr, 1) == "l+e"
+  })
+}
+
+test "a reviewer approves the proposal that they saw, though it was renamed before any version" {
+  with_server(() => {
+    lab = new_lab()
+    seen = new_proposal(lab.bob, lab.path("french"), "l+e")
+    fr = renamed(lab.ann, lab.path("french"), "fr")
+    expect try_adding(lab.bob, lab.team, "french") == 409
+    expect approval(lab.ann, seen).int_at("number") == 1
+    for path in [fr, lab.path("french")] {
+      expect downloaded(lab.script, path, 1) == "l+e"
+      expect lab.script.get("{path}/versions").int_at("items.size") == 1
+    }
+  })
+}
