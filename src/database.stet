@@ -245,5 +245,20 @@ pub Migrations is db.Schema {
           add foreign key (team, name, renamed_to) references alias (team, vocabulary, name)
         """,
     ),
+
+    // An alias always leads to the same vocabulary. An older build that shares the database would
+    // take it for a free name.
+    db_rules.on_update("alias_is_final", "alias", "false"),
+    db_rules.on_delete("alias_is_kept", "alias", "false"),
+    db_rules.always(
+      "name_has_one_vocabulary",
+      "alias",
+      """
+        not exists (
+          select 1 from vocabulary
+          where vocabulary.team = alias.team and vocabulary.name = alias.name
+            and vocabulary.name <> alias.vocabulary)
+        """,
+    ),
   ]
 }

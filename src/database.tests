@@ -7,7 +7,7 @@ import ./proposals { approval, new_proposal, new_pruning, publish }
 import ./retractions { retraction }
 import ./teams { new_team }
 import ./versions { downloaded }
-import ./vocabularies { new_vocabulary }
+import ./vocabularies { new_vocabulary, renamed }
 
 with scenarios
 
@@ -160,6 +160,31 @@ test "the database refuses an approval that does only a part of its proposal" {
 
     expect approval(ann, proposal).int_at("number") == 2
     expect downloaded(ann, vocabulary, 2) == "o+n"
+  })
+}
+
+test "the database keeps each name that a version was pinned under for its own vocabulary" {
+  with_server(() => {
+    ann = sign_up("ann")
+    team = new_team(ann)
+    (first, _) = (new_vocabulary(ann, team, "a"), new_vocabulary(ann, team, "other"))
+    _ = publish(ann, first, "t+h")
+    second = renamed(ann, first, "b")
+    third = renamed(ann, second, "c")
+
+    // The first is what an older build would save.
+    rule = "name_has_one_vocabulary"
+    expect breaks(rule, "insert into vocabulary (team, name) select id, 'b' from team")
+    expect breaks(rule, "update vocabulary set name = 'c' where name = 'other'")
+    expect breaks(rule, "insert into alias select id, 'a', 'other' from team")
+    expect breaks("alias_is_final", "update alias set vocabulary = 'other' where name = 'b'")
+    expect breaks("alias_is_kept", "delete from alias where name = 'b'")
+
+    link = "a link to another record"
+    expect breaks(link, "update vocabulary set name = 'd' where name = 'a'")
+    expect breaks(link, "update vocabulary set renamed_to = 'b' where name = 'other'")
+
+    for path in [first, second, third] { expect downloaded(ann, path, 1) == "t+h" }
   })
 }
 

@@ -12,6 +12,7 @@ import ./proposals { approval, new_pruning }
 import ./retractions { retraction }
 import ./tokens { Token }
 import ./versions { downloaded }
+import ./vocabularies { renamed }
 
 with scenarios
 
@@ -137,5 +138,22 @@ test "an older build's open proposal retracts nothing, and can be approved after
     expect approval(ann, new_pruning(ann, vocabulary, "ing")).int_at("number") == 2
     expect approval(ann, "{vocabulary}/proposals/2").int_at("number") == 3
     expect downloaded(ann, vocabulary, 3) == "t+h th+e i+n a+n the+n o+n"
+  })
+}
+
+test "an older build's vocabulary can be renamed" {
+  test_db.run(main.main, Migrations.steps[..steps_before_pruning], inserts: [open_proposal], () => {
+    (ann, english) = (new_owner(), "/teams/tenant:old/vocabularies/english")
+    history = ann.get("{english}/history").body
+    en = renamed(ann, english, "en")
+    expect ann.get("/teams/tenant:old/vocabularies").json_at("items")
+      == `[{"name":"en","latest_version":1}]`
+    expect ann.get("{en}/history").body == history
+
+    expect approval(ann, "{en}/proposals/2").int_at("number") == 2
+    for path in [english, en] {
+      expect downloaded(ann, path, 1) == "t+h th+e i+n in+g a+n the+n"
+      expect downloaded(ann, path, 2) == "t+h th+e i+n in+g a+n the+n o+n"
+    }
   })
 }
