@@ -37,6 +37,7 @@ fn set_up_team(name: Str) -> Customer {
   _ = researcher.post("{new_proposal(researcher, vocabulary, "o+n")}/reject", "\{}")
   _ = new_pruning(researcher, vocabulary, "the", "e+d")
   _ = new_proposal(researcher, vocabulary, "e+r")
+  _ = renamed(owner, vocabulary, "en")
 
   Customer {
     people: [owner, researcher, reader, script],

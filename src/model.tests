@@ -1,5 +1,5 @@
-// Draws proposals, reviews and retractions, and sends them to the server and to a plain model. The
-// model is written from the spec and README.md, and keeps a whole copy of each version.
+// Draws proposals, reviews, retractions and renames, and sends them to the server and to a plain
+// model. That's written from the spec and README.md, and keeps a whole copy of each version.
 import codec
 import json { Json }
 import random { Rng }
@@ -75,13 +75,21 @@ data Contents {
   shown: List<Retract>,
 }
 
+// Requests go to `path`, which ends in its name or in one that it has kept.
 type Model {
+  team: Text,
+  name: Text,
+  kept_names: List<Text> = [],
   path: Text,
   script: TestClient,
   proposals: List<(Proposal, Contents)> = [],
   versions: List<(Version, List<Rule>)> = [],
   history: List<HistoryItem> = [],
 }
+
+fn Model.names(self) -> List<Text> { @kept_names + [@name] }
+
+fn Model.go_by(edit self, name: Str) { @path = "{@team}/vocabularies/{name}" }
 
 fn Model.latest(self) -> List<Rule> { @versions.last()?.1 else [] }
 
@@ -279,6 +287,18 @@ fn Model.retract(edit self, sender: Sender, token: Str, with_dependents: Bool, i
   }
 }
 
+// `taken` has the names of the team's other vocabularies.
+fn Model.rename(edit self, sender: Sender, name: Text, taken: [Text]) {
+  reply = sender.post("{@path}/rename", json.object().put("name", name).finish())
+  if taken.has(name) { return expect_refusal(reply, "name_taken") }
+
+  expect reply.status() == 200 and reply.text_at("name") == name
+  expect reply.int_at("latest_version") == @versions.size
+  if not @proposals.is_empty() { @kept_names.push_unique(@name) }
+  @name = name
+  @go_by(name)
+}
+
 // ## Comparing
 
 fn items<T: Json + Owned>(client: TestClient, path: Str) -> List<T> {
@@ -291,7 +311,12 @@ fn Model.compare(self, reader: TestClient) {
   }
 
   expect @script.get("{@path}/versions/{@versions.size + 1}/merges.csv").status() == 404
-  expect items<Version>(@script, "{@path}/versions") == @versions.map(each => each.0)
+  if @versions.is_empty() and not @path.ends_with("/{@name}") {
+    expect @script.get("{@path}/versions").status() == 404
+  } else {
+    expect items<Version>(@script, "{@path}/versions") == @versions.map(each => each.0)
+  }
+
   expect items<HistoryItem>(reader, "{@path}/history") == @history
   expect items<Proposal>(reader, "{@path}/proposals") == @proposals.map(each => each.0)
   if @proposals.last() is some((proposal, contents)) {
@@ -299,7 +324,18 @@ fn Model.compare(self, reader: TestClient) {
     expect json.decode<List<Retract>>(shown) == contents.shown
   }
 
-  expect reader.get(@path).int_at("latest_version") == @versions.size
+  shown = reader.get(@path)
+  expect shown.text_at("name") == @name and shown.int_at("latest_version") == @versions.size
+}
+
+data Listed is Json { name: Text, latest_version: Int }
+
+fn compare_list(reader: TestClient, team: Str, models: [Model]) {
+  expect items<Listed>(reader, "{team}/vocabularies")
+    == models
+      .filter(model => model.team == team)
+      .map(model => Listed { name: model.name, latest_version: model.versions.size })
+      .sorted_by(listed => listed.name[..])
 }
 
 // ## Drawing steps
@@ -362,6 +398,16 @@ fn Model.take_a_step(edit self, edit rng: Rng, sender: Sender) {
   }
 }
 
+// There are few names, so that they're often taken, or were.
+fn draw_rename(edit rng: Rng, edit models: [Model], sender: Sender) {
+  at = rng.below(models.size)
+  (team, name) = (copy models[at].team, copy models[at].name)
+  others = models.filter(model => model.team == team and model.name != name)
+  names: List<Text> = ["english", "french", "a", "b", "c", "d"]
+  models[at].rename(sender, pick(edit rng, names), others.flat_map(model => model.names()))
+  compare_list(sender.client, team, models)
+}
+
 test "every download, the history and each reply agree with a plain model" (seed: sim.Seed) {
   set_time_limit(5m)
   with_server(() => {
@@ -376,12 +422,24 @@ test "every download, the history and each reply agree with a plain model" (seed
 
     scripts = teams.map(team => script_with(new_key(ann, team)))
     var models = [(0, "english"), (0, "french"), (1, "english")].map(((team, name)) => {
-      Model { path: new_vocabulary(ann, teams[team], name), script: scripts[team] }
+      Model {
+        team: teams[team],
+        name,
+        path: new_vocabulary(ann, teams[team], name),
+        script: scripts[team],
+      }
     })
 
     var rng = random.new(seed)
     for step in 0..140 {
+      // The first renames find vocabularies that are still empty.
+      if step < 5 or rng.chance(0.1) {
+        owner = ann.with_header("idempotency-key", "rename-{step}")
+        draw_rename(edit rng, edit models, Sender { client: owner, sends_twice: rng.chance(0.2) })
+      }
+
       edit model = models[pick(edit rng, [0, 0, 0, 0, 1, 2])]
+      model.go_by(pick(edit rng, model.names()))
       client = pick(edit rng, people).with_header("idempotency-key", "step-{step}")
       versions_before = model.versions.size
       model.take_a_step(edit rng, Sender { client, sends_twice: rng.chance(0.2) })
@@ -393,6 +451,11 @@ test "every download, the history and each reply agree with a plain model" (seed
       if model.versions.size > versions_before { model.compare(ann) }
     }
 
-    for model in models { model.compare(ann) }
+    for edit model in models {
+      for name in model.names() {
+        model.go_by(name)
+        model.compare(ann)
+      }
+    }
   })
 }

@@ -2,7 +2,7 @@ import tasks
 import server/scenarios { Reply, TestClient, kill, start }
 import ./accounts { racers, sign_up }
 import ./main { with_server }
-import ./proposals { approval, new_proposal, new_pruning, publish }
+import ./proposals { approval, new_proposal, new_pruning, publish, try_proposing }
 import ./retractions { retraction }
 import ./script_keys { new_key, script_with }
 import ./teams { new_member, new_team }
@@ -282,5 +282,83 @@ test "a reviewer approves the proposal that they saw, though it was renamed befo
       expect downloaded(lab.script, path, 1) == "l+e"
       expect lab.script.get("{path}/versions").int_at("items.size") == 1
     }
+  })
+}
+
+test "of those who take one name at once, just one gets it" {
+  set_time_limit(120s)
+  with_server(() => {
+    lab = new_lab()
+    sessions = racers(["ann", "ann", "bob"])
+    statuses = simulate(only: [], () => tasks.map_index(3, i => match i {
+      0 => renaming(sessions[i], lab.path("test2"), "english").status()
+      1 => renaming(sessions[i], lab.path("french"), "english").status()
+      else => try_adding(sessions[i], lab.team, "english")
+    }))
+
+    outcomes: List<(List<Int>, Text)> = [
+      ([200, 409, 409], "english:2 french:0"),
+      ([409, 200, 409], "english:0 test2:2"),
+      ([409, 409, 201], "english:0 french:0 test2:2"),
+    ]
+    expect outcomes.has((statuses, lab.listed()))
+  })
+}
+
+test "a first proposal that races a rename is refused, or stays where it was made" {
+  set_time_limit(120s)
+  with_server(() => {
+    lab = new_lab()
+    (french, sessions) = (lab.path("french"), racers(["ann", "bob"]))
+    statuses = simulate(only: [], () => tasks.map_index(2, i => match i {
+      0 => renaming(sessions[i], french, "fr").status()
+      else => try_proposing(sessions[i], french, "l+e").status()
+    }))
+
+    is_proposed = statuses[1] == 201
+    expect statuses == if is_proposed { [200, 201] } else { [200, 404] }
+    for path in [french, lab.path("fr")] {
+      expect lab.cyd.get("{path}/proposals/1").status() == if is_proposed { 200 } else { 404 }
+    }
+  })
+}
+
+test "an approval and a download that race a rename both succeed" {
+  set_time_limit(120s)
+  with_server(() => {
+    lab = new_lab()
+    (test2, sessions) = (lab.path("test2"), racers(["ann", "bob", "cyd"]))
+    _ = simulate(
+      only: [],
+      () => tasks.all(
+        () => {
+          expect renaming(sessions[0], test2, "english").status() == 200
+        },
+        () => {
+          expect approval(sessions[1], "{test2}/proposals/2").status() == 201
+        },
+        () => { expect downloaded(sessions[2], test2, 2) == "t+h th+e" },
+      ),
+    )
+
+    expect lab.listed() == "english:3 french:0"
+    expect downloaded(lab.script, lab.path("english"), 3) == "t+h a+n"
+  })
+}
+
+test "whatever fails, a rename that's sent again under its key is done whole" {
+  set_time_limit(5m)
+  with_server(() => {
+    lab = new_lab()
+    (name, listed) = each(("test2", "english:2 french:0"), ("french", "english:0 test2:2"))
+    (vocabulary, retrying) = (lab.path(name), lab.ann.with_header("idempotency-key", "k"))
+    _ = simulate(() => renaming(retrying, vocabulary, "english"))
+    expect scenarios.becomes_true(
+      5m,
+      () => renaming(retrying, vocabulary, "english").end is :status(200),
+    )
+    expect lab.listed() == listed
+    expect lab.cyd.get(lab.path("english")).text_at("name") == "english"
+    expect downloaded(lab.script, lab.path("test2"), 2) == "t+h th+e"
   })
 }
