@@ -26,8 +26,8 @@ def call(token, path, body=None, status=200):
 
 
 @contextlib.contextmanager
-def server():
-    process = subprocess.Popen([os.environ["PROGRAM"]])
+def server(program=None):
+    process = subprocess.Popen([program or os.environ["PROGRAM"]])
     try:
         for _ in range(300):
             with contextlib.suppress(OSError):
