@@ -45,6 +45,7 @@ T stands for `/teams/:team`, and V for `T/vocabularies/:name`. A member is a `re
 | `DELETE T/keys/:id` | owner | Revokes the key |
 | `POST T/vocabularies` | researcher | `name`, of up to 64 of `a-z 0-9 - _ .` |
 | `GET T/vocabularies`, `GET V` | reader | Each has its `latest_version` |
+| `POST V/rename` | owner | `name`, of the same form. Returns what `GET V` does, or 409 `name_taken` |
 | `POST V/proposals` | researcher | `merges` to add, tokens to `retract`, or both, and [`with_dependents`, `note`] |
 | `GET V/proposals`, `GET V/proposals/:number` | reader | Each has `merge_count`, `retract_count` and `based_on`, and a single one also has its `merges` and `retracts`. The list takes [`?status=`] `open`, `approved` or `rejected` |
 | `POST V/proposals/:number/approve` | researcher | [`note`]. Publishes one version, in which its `retracts` are gone and its `merges` take the next ranks |
@@ -56,7 +57,7 @@ T stands for `/teams/:team`, and V for `T/vocabularies/:name`. A member is a `re
 
 **After someone leaves a team, an owner should check `GET T/keys`.** A key works until it's revoked, so that running jobs go on. Whoever kept one can still download every version, so replace and revoke those whose `maker_in_team` is false.
 
-A list has `items`, and a `next` to send as `?after=`. An error has a code in `error`, and a `message`. A merge that doesn't fit gets 409 `unknown_input` or `duplicate_token`, whose `field` says which merge it is. A direct retraction gets 409 `no_such_merge`, `not_latest`, or `has_dependents` with the `dependents` and their ranks. To retry a proposal, a review or a retraction safely, send an `Idempotency-Key` header.
+A list has `items`, and a `next` to send as `?after=`. An error has a code in `error`, and a `message`. A merge that doesn't fit gets 409 `unknown_input` or `duplicate_token`, whose `field` says which merge it is. A direct retraction gets 409 `no_such_merge`, `not_latest`, or `has_dependents` with the `dependents` and their ranks. To retry a proposal, a review, a retraction or a rename safely, send an `Idempotency-Key` header.
 
 ## Pruning
 One proposal can retract many merges and replace them. This one takes out `the` with all that's built from it, and makes it again from `t+he`:
@@ -73,10 +74,17 @@ What it retracts is then fixed. `retracts` shows each merge's `rank`, `left`, `r
 
 A build from before pruning shows only such a proposal's new merges, so don't review on one. If it tries to approve one, the database refuses, and the request gets a 500.
 
+## Renaming
+A renamed vocabulary keeps its versions, proposals and history, and is listed under its new name.
+
+**Its old name goes on working, and stays taken,** so that a job which pinned `test2/versions/1` always gets the same file. Every route works under a former name, where `GET V` shows the current one, and a download is named after the path that you used. A vocabulary can go back to a former name, but giving that to another gets 409 `name_taken`. The exception is a name that it gave up before its first proposal, which is free again and gets 404.
+
+A build from before renaming knows a vocabulary only by the name that it had at its first proposal. If it tries to make a vocabulary under one of the later names, the database refuses, and the request gets a 500.
+
 ## Limits
 A token has up to 1,024 bytes, a note 2,000 characters and a proposal 16 MiB of JSON, which has to arrive within two minutes. A version has up to 300,000 merges and 8 MiB of tokens, and merges that would take the latest one past either get 409 `over_quota`. Retracted merges don't count, and nothing limits how many a vocabulary has had. A vocabulary has up to 100 open proposals. A team has up to 1,000 vocabularies, and someone who still owns 100 teams that they made can't make another.
 
-Each publication loads the latest version, and the team's other writes wait for it, for up to five minutes. For a full version, a download took under a second and a small change about 1 s. Approving all of it at once took 14 s, retracting all of it 22 s, and the server used up to 300 MB.
+Each publication loads the latest version, and the team's other writes wait for it, for up to five minutes. For a full version, a download took under a second and a small change about 1 s. Approving all of it at once took 14 s, retracting all of it 22 s, and the server used up to 300 MB. A rename doesn't touch the merges, and took 0.03 s. Nothing limits how many names a vocabulary has had.
 
 Proposing to retract 1,000 of 32,000 merges took 0.1 s, and approving that 0.2 s. Naming all of 300,000 took 2 s and 21 s. Replacing all of a full version took 35 s, and the server used up to 500 MB. A proposal keeps a copy of each merge that it retracts, including dependents.
 
@@ -101,18 +109,18 @@ These stop at the ledger's calls. That a route passes in the merges or the token
 
 These stop at the SQL. Loading just the latest version's rows, writing the new ones and reading them back is only tested.
 
-**Of a download:** its body is the header, and then a line for each merge that was in force in the version that you asked for, in order, with ranks from zero and tokens in lowercase hex. That's proved to the byte, from the rows that the database returned to the route's response. That the query returns all of that version's rows, and none of another vocabulary's, is only tested, and so are the headers and that a download isn't refused.
+**Of a download:** its body is the header, and then a line for each merge that was in force in the version that you asked for, in order, with ranks from zero and tokens in lowercase hex. That's proved to the byte, from the rows that the database returned to the route's response. That a name leads to the right vocabulary, that the query returns all of that version's rows, and none of another vocabulary's, is only tested, and so are the headers and that a download isn't refused.
 
 ## What's checked at run time
 - A ledger's rules are checked as it's loaded for a change. Once it's saved, the new version's rows are read back, compared and checked again before the commit.
 - Each download checks that its rows came in order of position, that the table has as many merges as when it was published, and that it keeps the rules on inputs and duplicates. If not, it gets a 500 and no file. The checks on order and on the rules are proved to pass just when they should, and to come before every file.
-- The database refuses to change or delete a published version or its merges. It also keeps versions numbered from 1 with no gaps, checks each new one's counts against its merges, and has a version for a proposal just when that's approved. That version has to add and retract as many merges as the proposal does. That holds whichever program asks, unless that one drops or disables the rules.
+- The database refuses to change or delete a published version or its merges. It also keeps versions numbered from 1 with no gaps, checks each new one's counts against its merges, and has a version for a proposal just when that's approved. That version has to add and retract as many merges as the proposal does. A name that a version has been served under can't be dropped, or passed to another vocabulary. That holds whichever program asks, unless that one drops or disables the rules.
 
 ## What's only tested
-The SQL, the other HTTP routes, the names in the history, roles and keys, keeping teams apart, the other quotas, and what happens when people act at once or the server fails partway.
-- src/model.tests draws proposals, prunings, reviews, retractions, repeats and restarts, and sends them through the routes and Postgres. It compares each reply with a plain model, and after each publication every download so far and the history.
+The SQL, the other HTTP routes, renaming, the names in the history, roles and keys, keeping teams apart, the other quotas, and what happens when people act at once or the server fails partway.
+- src/model.tests draws proposals, prunings, reviews, retractions, renames, repeats and restarts, and sends them through the routes and Postgres. It compares each reply with a plain model, and after each publication every download so far and the history.
 - src/access.tests tries every route as another team, as each role and as someone who has left, and searches for requests that break one of the database's rules or get a 500. For a vocabulary's routes, it also tests that no status or body tells an outsider what exists, or tells a key about an open proposal.
-- test/quotas.py reaches the quotas of merges and bytes on the built server, also with two proposals that only fit apart, makes room by retracting, and swaps merges in a full vocabulary. src/upgrade.tests starts on an older build's full vocabulary, and on its open proposal. Scenes race for the last team, vocabulary and open proposal, and race prunings with other approvals.
+- test/quotas.py reaches the quotas of merges and bytes on the built server, also with two proposals that only fit apart, makes room by retracting, and swaps merges in a full vocabulary. src/upgrade.tests starts on an older build's full vocabulary, and on its open proposal. Scenes race for the last team, vocabulary and open proposal, race prunings with other approvals, and race renames with each other, a new vocabulary, a first proposal and an approval.
 - src/script_keys.tests draws keys, roles and departures in two teams, and checks whose each listed key is.
 - src/turns.tests piles writes up behind a 90 s publication. They all have to succeed, and other teams have to be answered at once.
-- test/real_size.py takes 50,000 merges through the built server and prunes 1,000 of 32,000, test/many_versions.py checks that a merge costs no more after many versions, and test/past_is_not_read.py that changes and recent downloads don't read merges that were retracted earlier. The gate doesn't run slow/largest.py, which fills vocabularies to their limits, slow/pruning.py, which times a pruning and makes the largest ones, or slow/long_past.py, which uses one after 600,000 retractions.
+- test/real_size.py takes 50,000 merges through the built server and prunes 1,000 of 32,000, test/many_versions.py checks that a merge costs no more after many versions, test/renaming.py that a rename touches no merges, and test/past_is_not_read.py that changes and recent downloads don't read merges that were retracted earlier. The gate doesn't run slow/largest.py, which fills vocabularies to their limits, slow/pruning.py, which times a pruning and makes the largest ones, slow/largest_rename.py, which times the renaming of a full vocabulary, or slow/long_past.py, which uses one after 600,000 retractions.
