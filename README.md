@@ -93,23 +93,27 @@ A long past costs disk, but little time. With 1,000 merges left after 600,000 ha
 A server works on two writes at a time for each team and each person, and queues the rest, so a busy team leaves database connections for the others. All teams can still be held up if seven publish large changes at once, or if some 500 writes are waiting.
 
 ## What's proved
-**Of a vocabulary's ledger in memory,** which every publication goes through:
-- In each version that's published, every merge's inputs are base bytes or tokens of lower rank, and no two merges make the same token. A table is a list whose positions are its ranks, so those have no gaps or repeats.
-- An approval is refused just when its proposal is stale, or the new table would break that or a quota, and then it changes nothing. Otherwise it makes one version: all of the proposal's `retracts` were there and go, the rest keep their order, and the new merges take the next ranks. No merge that stays is left depending on one that went, even if its token is made again.
-- A proposal's `retracts` are exactly the named merges and their dependents, in order, with their ranks and whether each was named. It has no unnamed ones unless they were asked for.
-- Tokens can't be retracted, directly or by a proposal, just when no merge makes one of them, or when other merges depend on them and weren't to go too. The refusal then has the first such token, or exactly those merges, with their ranks. Otherwise a direct retraction takes out its merge and that one's dependents and no others, and the rest keep their order.
-- No publication takes a version past 300,000 merges or 8 MiB of tokens, and the check for room refuses nothing that's within both together with what would be left of the latest version.
+**The rules for changing a table.** Every approval and retraction goes through this code.
+- In each published version, every merge's inputs are base bytes or tokens of lower rank, and no two merges make the same token. A rank is a place in a list, so ranks have no gaps or repeats.
+- No publication takes a version past 300,000 merges or 8 MiB of tokens, and a change that stays within both is never refused for room.
+- A retraction, direct or proposed, is refused if no merge makes a token that you named, or if it has dependents that you didn't ask to retract. Otherwise it covers exactly the merges that you named and their dependents.
+- A direct retraction makes one version, in which the other merges keep their order.
+- A proposal's `retracts` are in order, each with its right rank and whether you named it.
+- An open proposal is refused at approval just when it's stale, or its table would break the rules or limits above. The table is then unchanged.
+- Otherwise its approval makes one version. All of its `retracts` were there and go, the rest keep their order, and its new merges take the next ranks. No merge that stays depends on one that went, even if that token is made again.
 
-These stop at the ledger's calls. That a route passes in the merges or the tokens that you sent, that a proposal is saved, shown and approved with the same `retracts`, and that a refusal has the right code and `field`, is only tested.
+The routes around this code are only tested: that they pass on what you sent, and that a proposal is saved, shown and approved with the same `merges`, `retracts` and `based_on`. So is what a refusal says. Its list of dependents and its first missing token are proved to be worked out correctly, but not to reach the reply.
 
-**Of the rows that a publication hands over to be saved,** together with all of the vocabulary's others, including the retracted ones that it didn't load:
-- They make exactly one new version, and leave the table of every earlier one as it was.
-- No merge is dropped from the history or rewritten, and each one that's added or retracted names the new version. Whose names that version has is only tested.
-- Those rows load as the same ledger, and a token's hex reads back as the same bytes.
+**What a publication saves.**
+- It adds exactly one version, and every earlier version's table stays as it was.
+- No merge is dropped from the history or rewritten, and each one that's added or retracted is marked with the new version's number.
+- The saved merges make up the new version's table, and a token's hex reads back as the same bytes.
 
-These stop at the SQL. Loading just the latest version's rows, writing the new ones and reading them back is only tested.
+This is proved of the rows that are to be written. The SQL that loads and writes them is only tested, and so is who the history says added or retracted a merge.
 
-**Of a download:** its body is the header, and then a line for each merge that was in force in the version that you asked for, in order, with ranks from zero and tokens in lowercase hex. That's proved to the byte, from the rows that the database returned to the route's response. That a name leads to the right vocabulary, that the query returns all of that version's rows, and none of another vocabulary's, is only tested, and so are the headers and that a download isn't refused.
+**A download.** Given the rows that the database returns, the file is right to the byte. It has the header, and then a line for each merge of the version that you asked for, in order, with ranks from zero and tokens in lowercase hex.
+
+Finding those rows is only tested: that a name, current or former, leads to the right vocabulary, and that the query returns all of that version's rows and no other vocabulary's. So are the HTTP headers, and that a download isn't refused.
 
 ## What's checked at run time
 - A ledger's rules are checked as it's loaded for a change. Once it's saved, the new version's rows are read back, compared and checked again before the commit.
