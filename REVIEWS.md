@@ -18,3 +18,30 @@ README.md or NOTES.md names each of these gaps, and each could hurt a user.
 5. **A first proposal can land in another vocabulary.** While one was being uploaded to `german`, the owner renamed that to `de` and made a new `german`. The proposal got 201 and went to the new one, since a name that's given up before the first proposal is free at once.
 
 A removed member's key still downloads versions that are published later, as the owner has already decided.
+
+## 2027-01-07, a second look
+**I found one bug, of speed.** I saw no wrong answer and no lost data.
+
+### Bug: listing what a large retraction took out can take minutes
+**Input.** Postgres 15 has its default settings, and other teams hold about 4,800,000 merges, most of them in full vocabularies.
+1. In a new vocabulary, publish `71`+`71` as version 1.
+2. Publish 299,000 merges as version 2: `61`+`61`, and then each token so made with each of the 256 bytes, breadth first. Wait 75 s.
+3. Send `POST V/retractions` with `{"token":"6161","with_dependents":true}`, which makes version 3. Wait 75 s.
+4. Follow `next` through the 299 pages of `GET V/history?retracted_in=3`.
+
+**The right answer** is those merges within seconds. The whole history has the same items and one more, and its pages took 2.3 s in all. Those of `?added_in=2` took 5.4 s. README.md says that a long past costs little time, and doesn't name this search as a slow one.
+
+**What it did.** It listed all 299,000, but took 243 s. Even `&limit=1` took 1.4 s.
+
+The time varies a lot, so one quick run doesn't show that it's mended. Similar retractions, as version 2 or 82 and among 3,600,000 to 4,500,000 other merges, took 18 s, 52 s, 58 s and about 14 minutes. In another, each page took about 8 s, and I stopped after nine. After I ran `analyze merge` by hand, the 243 s fell to 26 s. With no other vocabulary in the database, listing 25,000 retracted merges out of 299,080 took 9 s.
+
+### What else I tried
+All on the built server, and with no fault found:
+- Three older builds on the same database: the first release, and those from before pruning and before renaming. I upgraded from them, ran old and new side by side, restarted the old one, and repeated an `Idempotency-Key` across the upgrade. The 500s were those that README.md describes.
+- Database connections cut during an approval of 200,000 merges. It got 503, and two repeats made one version.
+- Odd account names as members, logging out, 22 logins, making and revoking keys, and paging through keys and through teams with tied names.
+- `HEAD`, `Range` and gzip on downloads, a chunked upload, a history of 1,024-byte tokens, and a repeat of a 25 MB `has_dependents` refusal.
+- A reader's slow upload, and proposals that waited four minutes for their turn.
+- One team downloading a full version 64 and 512 times at once. Another team's small download then took up to 4 s, and its proposal up to 7 s.
+
+I didn't try restoring a backup. I have no gap to add to the five above.
