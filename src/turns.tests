@@ -7,7 +7,7 @@ import ./accounts { sign_up }
 import ./main { with_server }
 import ./proposals { approval, new_proposal, publish, try_proposing }
 import ./retractions { retraction }
-import ./script_keys { new_key }
+import ./script_keys { new_key, script_with }
 import ./teams { give_role, new_member, new_team }
 import ./versions { downloaded }
 import ./vocabularies { new_vocabulary }
@@ -148,5 +148,55 @@ test "a member who sends slowly can't put off their own removal for long" {
         expect ann.with_timeout(longest_wait).delete("{team}/members/bo").status() == 204
       }),
     )
+  })
+}
+
+// ## Slow uploads
+
+// Sends a proposal that takes this long to arrive. It's too large to be read before its sign-in.
+pub fn upload(client: TestClient, vocabulary: Str, time: Duration) -> Reply {
+  body = `{"merges":[{"left":"6f","right":"6e"}]}`.pad_end(100_000)
+  patient(client).with_slow_body(time).post("{vocabulary}/proposals", body)
+}
+
+test "slow uploads don't put off revoking a key, or removing their sender, who then gets 404" {
+  with_server(() => {
+    ann = sign_up("ann")
+    team = new_team(ann)
+    (english, bob) = (new_vocabulary(ann, team), new_member(ann, team, "bob", "researcher"))
+    (key, hasty) = (new_key(ann, team), ann.with_timeout(1s))
+    _ = publish(ann, english, "t+h")
+
+    (statuses, _) = tasks.all(
+      () => tasks.map_index(2, _ => upload(bob, english, 100s).status()),
+      () => after(1s, () => {
+        expect hasty.delete("{team}/keys/{key.text_at("id")}").status() == 204
+        expect hasty.delete("{team}/members/bob").status() == 204
+        expect script_with(key).get("{english}/versions/1/merges.csv").status() == 401
+      }),
+    )
+
+    expect statuses == [404, 404]
+    expect ann.get("{english}/proposals?status=open").int_at("items.size") == 0
+  })
+}
+
+test "two researchers' slow uploads don't put off a review, and both are saved" {
+  with_server(() => {
+    ann = sign_up("ann")
+    team = new_team(ann)
+    english = new_vocabulary(ann, team)
+    researchers = ["bob", "cyd"].map(name => new_member(ann, team, name, "researcher"))
+    first = new_proposal(ann, english, "t+h")
+
+    (replies, _) = tasks.all(
+      () => tasks.map_index(2, i => upload(researchers[i], english, 75s)),
+      () => after(1s, () => {
+        expect ann.with_timeout(1s).post("{first}/reject", "\{}").status() == 204
+      }),
+    )
+
+    expect replies.map(reply => reply.status()) == [201, 201]
+    expect replies.map(reply => reply.int_at("number")).sorted() == [2, 3]
   })
 }
