@@ -1,4 +1,6 @@
 // What others see while a publication takes a long time.
+import random
+import sim
 import tasks
 import server/db
 import server/scenarios { Reply, TestClient }
@@ -134,23 +136,6 @@ test "every kind of write outwaits its team's longest publication" {
   })
 }
 
-test "a member who sends slowly can't put off their own removal for long" {
-  with_server(() => {
-    ann = sign_up("ann")
-    team = new_team(ann)
-    vocabulary = new_vocabulary(ann, team)
-    slow = new_member(ann, team, "bo", "researcher").with_slow_body(20m).with_timeout(4m)
-    (route, longest_wait) = each(("retractions", 1s), ("proposals", 2m))
-
-    _ = tasks.all(
-      () => tasks.map_index(4, _ => slow.post("{vocabulary}/{route}", " ".repeat(1_000))),
-      () => after(1s, () => {
-        expect ann.with_timeout(longest_wait).delete("{team}/members/bo").status() == 204
-      }),
-    )
-  })
-}
-
 // ## Slow uploads
 
 // Sends a proposal that takes this long to arrive. It's too large to be read before its sign-in.
@@ -198,5 +183,69 @@ test "two researchers' slow uploads don't put off a review, and both are saved" 
 
     expect replies.map(reply => reply.status()) == [201, 201]
     expect replies.map(reply => reply.int_at("number")).sorted() == [2, 3]
+  })
+}
+
+test "a member who sends slowly can't put off their own removal" {
+  with_server(() => {
+    ann = sign_up("ann")
+    team = new_team(ann)
+    vocabulary = new_vocabulary(ann, team)
+    slow = new_member(ann, team, "bo", "researcher").with_slow_body(20m).with_timeout(4m)
+    route = each("retractions", "proposals")
+
+    _ = tasks.all(
+      () => tasks.map_index(4, _ => slow.post("{vocabulary}/{route}", " ".repeat(1_000))),
+      () => after(1s, () => {
+        expect ann.with_timeout(1s).delete("{team}/members/bo").status() == 204
+      }),
+    )
+  })
+}
+
+// Each write that has a body, by its method and its path in a team.
+const writes: [(Str, Str)] = [
+  ("POST", "vocabularies/english/proposals"),
+  ("POST", "vocabularies/english/proposals/1/approve"),
+  ("POST", "vocabularies/english/proposals/1/reject"),
+  ("POST", "vocabularies/english/retractions"),
+  ("POST", "vocabularies/english/rename"),
+  ("POST", "vocabularies"),
+  ("POST", "keys"),
+  ("PUT", "members/ann"),
+]
+
+test "whoever sends whatever slowly, everyone else is answered at once" (seed: sim.Seed) {
+  set_time_limit(5m)
+  with_server(() => {
+    ann = sign_up("ann")
+    teams = [new_team(ann), new_team(ann)]
+    vocabularies = teams.map(team => new_vocabulary(ann, team))
+    senders = ["bob", "cyd", "dan"].map(name => new_member(ann, teams[0], name, "owner"))
+    for name in ["bob", "cyd"] { expect give_role(ann, teams[1], name, "researcher") == 204 }
+
+    // Half are proposals, which alone may be large. There can be more than the server's
+    // connections.
+    var rng = random.new(seed)
+    var calls = List<(TestClient, Str, Text, Int)>()
+    for _ in 0..rng.between(2, 40) {
+      (method, path) = writes[if rng.chance(0.5) { 0 } else { rng.below(writes.size) }]
+      size = if path.ends_with("proposals") and rng.chance(0.5) { 70_000 } else { 1_000 }
+      sender = senders[rng.below(senders.size)].with_slow_body(1m).with_timeout(30s)
+      calls.push((sender, method, "{teams[rng.below(teams.size)]}/{path}", size))
+    }
+
+    hasty = ann.with_timeout(1s)
+    _ = tasks.all(
+      () => tasks.map(calls, ((sender, method, path, size)) => {
+        sender.call(method, path, " ".repeat(size))
+      }),
+      () => after(1s, () => {
+        for at, vocabulary in vocabularies {
+          expect downloaded(hasty, vocabulary, publish(hasty, vocabulary, "t+h")) == "t+h"
+          expect hasty.delete("{teams[at]}/members/bob").status() == 204
+        }
+      }),
+    )
   })
 }
