@@ -15,6 +15,7 @@
 9. An approval takes out exactly the merges that the proposal showed its reviewer and adds exactly its new ones, in one version, or else changes nothing.
 10. Under its new name, a vocabulary has all the versions, proposals and history that it had before.
 11. A rename changes no other vocabulary, and a refused one changes nothing.
+12. Nobody's slow upload delays anyone else.
 
 ## Other rules
 - A team always has an owner, so its last one can't leave or step down.
@@ -23,6 +24,7 @@
 - Only an owner renames a vocabulary. That publishes no version, and changes no proposal or number.
 - A vocabulary keeps each name that it has had since its first proposal. All of its routes work under any of them, it may go back to one, and no other vocabulary in the team can take one. A name that it gave up before then is free.
 - Under a former name, a vocabulary that has no version yet has no list of versions either, so that a key can't tell that it has a proposal.
+- A proposal is judged once all of it has arrived. If its sender has been removed by then, it gets 404 and isn't saved.
 - Approving a proposal publishes it, and one may approve one's own. A rejected proposal makes no version, and is kept. A direct retraction needs no review.
 - A token is known by its bytes, so `ab`+`c` and `a`+`bc` make the same token.
 - A proposal is approved or refused as a whole. Its new merges have to fit what it would leave of the latest version, and have room there, both when it's made and when it's approved, so it can't build on another proposal that's still open. One that no longer fits stays open.

@@ -82,7 +82,7 @@ A renamed vocabulary keeps its versions, proposals and history, and is listed un
 A build from before renaming knows a vocabulary only by the name that it had at its first proposal. If it tries to make a vocabulary under one of the later names, the database refuses, and the request gets a 500.
 
 ## Limits
-A token has up to 1,024 bytes, a note 2,000 characters and a proposal 16 MiB of JSON, which has to arrive within two minutes. A version has up to 300,000 merges and 8 MiB of tokens, and merges that would take the latest one past either get 409 `over_quota`. Retracted merges don't count, and nothing limits how many a vocabulary has had. A vocabulary has up to 100 open proposals. A team has up to 1,000 vocabularies, and someone who still owns 100 teams that they made can't make another.
+A token has up to 1,024 bytes, a note 2,000 characters and a proposal 16 MiB of JSON, which has to arrive within two minutes. It holds up no other request meanwhile. A version has up to 300,000 merges and 8 MiB of tokens, and merges that would take the latest one past either get 409 `over_quota`. Retracted merges don't count, and nothing limits how many a vocabulary has had. A vocabulary has up to 100 open proposals. A team has up to 1,000 vocabularies, and someone who still owns 100 teams that they made can't make another.
 
 Each publication loads the latest version, and the team's other writes wait for it, for up to five minutes. For a full version, a download took under a second and a small change about 1 s. Approving all of it at once took 14 s, retracting all of it 22 s, and the server used up to 300 MB. A rename doesn't touch the merges, and took 0.03 s. Nothing limits how many names a vocabulary has had.
 
@@ -126,5 +126,5 @@ The SQL, the other HTTP routes, renaming, the names in the history, roles and ke
 - src/access.tests tries every route as another team, as each role and as someone who has left, and searches for requests that break one of the database's rules or get a 500. For a vocabulary's routes, it also tests that no status or body tells an outsider what exists, or tells a key about an open proposal.
 - test/quotas.py reaches the quotas of merges and bytes on the built server, also with two proposals that only fit apart, makes room by retracting, and swaps merges in a full vocabulary. src/upgrade.tests starts on an older build's full vocabulary, and on its open proposal. Scenes race for the last team, vocabulary and open proposal, race prunings with other approvals, and race renames with each other, a new vocabulary, a first proposal and an approval.
 - src/script_keys.tests draws keys, roles and departures in two teams, and checks whose each listed key is.
-- src/turns.tests piles writes up behind a 90 s publication. They all have to succeed, and other teams have to be answered at once.
+- src/turns.tests piles writes up behind a 90 s publication. They all have to succeed, and other teams have to be answered at once. It also draws slow senders of every kind of write, who mustn't delay anyone else, and test/slow_uploads.py trickles large proposals into the built server.
 - test/real_size.py takes 50,000 merges through the built server and prunes 1,000 of 32,000, test/many_versions.py checks that a merge costs no more after many versions, test/renaming.py that a rename touches no merges, and test/past_is_not_read.py that changes and recent downloads don't read merges that were retracted earlier. The gate doesn't run slow/largest.py, which fills vocabularies to their limits, slow/pruning.py, which times a pruning and makes the largest ones, slow/largest_rename.py, which times the renaming of a full vocabulary, or slow/long_past.py, which uses one after 600,000 retractions.

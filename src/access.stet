@@ -31,7 +31,7 @@ pub type Reader = InTeam<0>
 pub type Researcher = InTeam<1>
 pub type Owner = InTeam<2>
 
-data TeamPath { team: Text }
+pub data TeamPath { team: Text }
 
 pub InTeam<least> is verbs.Caller<Text> {
   checks = Role.all.filter(role => Int(role) < least).map(role => role.name)

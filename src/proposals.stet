@@ -16,12 +16,12 @@ import ./publishing { Credit, Published, is_within_quotas }
 import ./retractions { HasDependents, Outcome }
 import ./tokens { Token }
 import ./vocabularies { Name, Note, VocabularyId }
+import ./turns
 
 pub fn add_routes(edit router: http.Router<Text>) {
-  // One proposal may bring a whole tokenizer. It's read during one of its team's turns, so it can't
-  // take forever.
+  // One proposal may bring a whole tokenizer.
   router.with(http.Options { max_body: 16 << 20, body_timeout: 2m }, group => {
-    group.change("POST /teams/:team/vocabularies/:name/proposals", propose)
+    turns.change_after_upload(edit group, "POST /teams/:team/vocabularies/:name/proposals", propose)
   })
 
   router.query("GET /teams/:team/vocabularies/:name/proposals", list_proposals)

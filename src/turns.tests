@@ -186,6 +186,21 @@ test "two researchers' slow uploads don't put off a review, and both are saved" 
   })
 }
 
+test "an upload has two minutes, and isn't waited for if its sender may not propose" {
+  with_server(() => {
+    ann = sign_up("ann")
+    team = new_team(ann)
+    (english, reader) = (new_vocabulary(ann, team), new_member(ann, team, "cyd", "reader"))
+    expect upload(ann, english, 115s).status() == 201
+    expect upload(ann, english, 125s).status() == 408
+
+    // A 408 would mean that the server had waited.
+    expect upload(reader, english, 125s).status() == 403
+    expect upload(sign_up("dan"), english, 125s).status() == 404
+    expect ann.get("{english}/proposals").int_at("items.size") == 1
+  })
+}
+
 test "a member who sends slowly can't put off their own removal" {
   with_server(() => {
     ann = sign_up("ann")
