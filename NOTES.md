@@ -16,6 +16,7 @@
 10. Under its new name, a vocabulary has all the versions, proposals and history that it had before.
 11. A rename changes no other vocabulary, and a refused one changes nothing.
 12. Nobody's slow upload delays anyone else.
+13. Listing a version's part of the history never takes much longer than listing all of it.
 
 ## Other rules
 - A team always has an owner, so its last one can't leave or step down.

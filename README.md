@@ -90,6 +90,8 @@ Proposing to retract 1,000 of 32,000 merges took 0.1 s, and approving that 0.2 s
 
 A long past costs disk, but little time. With 1,000 merges left after 600,000 had been retracted, a small change or its download took 0.01 s. The database counts a vocabulary's versions at each publication, which took 0.5 s with 1,200,000 of them. An old version's download and a search of the history by token may pass over the past, which took about a second for 600,000 long merges.
 
+Paging through a history of 299,000 merges took about a second, and about as long with `?added_in=`, `?retracted_in=` or both. Such a search passes over the history once if it has more than four pages. Finding a version of one merge there took 0.002 s.
+
 A server works on two writes at a time for each team and each person, and queues the rest, so a busy team leaves database connections for the others. All teams can still be held up if seven publish large changes at once, or if some 500 writes are waiting.
 
 ## What's proved
@@ -127,4 +129,4 @@ The SQL, the other HTTP routes, renaming, the names in the history, roles and ke
 - test/quotas.py reaches the quotas of merges and bytes on the built server, also with two proposals that only fit apart, makes room by retracting, and swaps merges in a full vocabulary. src/upgrade.tests starts on an older build's full vocabulary, and on its open proposal. Scenes race for the last team, vocabulary and open proposal, race prunings with other approvals, and race renames with each other, a new vocabulary, a first proposal and an approval.
 - src/script_keys.tests draws keys, roles and departures in two teams, and checks whose each listed key is.
 - src/turns.tests piles writes up behind a 90 s publication. They all have to succeed, and other teams have to be answered at once. It also draws slow senders of every kind of write, who mustn't delay anyone else, and test/slow_uploads.py trickles large proposals into the built server.
-- test/real_size.py takes 50,000 merges through the built server and prunes 1,000 of 32,000, test/many_versions.py checks that a merge costs no more after many versions, test/renaming.py that a rename touches no merges, and test/past_is_not_read.py that changes and recent downloads don't read merges that were retracted earlier. The gate doesn't run slow/largest.py, which fills vocabularies to their limits, slow/pruning.py, which times a pruning and makes the largest ones, slow/largest_rename.py, which times the renaming of a full vocabulary, or slow/long_past.py, which uses one after 600,000 retractions.
+- test/real_size.py takes 50,000 merges through the built server and prunes 1,000 of 32,000, test/many_versions.py checks that a merge costs no more after many versions, test/renaming.py that a rename touches no merges, and test/past_is_not_read.py that changes and recent downloads don't read merges that were retracted earlier. test/history_search.py and test/history_plans.py count what a search by version reads, with Postgres's statistics missing, stale and fresh. The gate doesn't run slow/largest.py, which fills vocabularies to their limits, slow/large_history.py, which times those searches among 4,800,000 other merges, slow/pruning.py, which times a pruning and makes the largest ones, slow/largest_rename.py, which times the renaming of a full vocabulary, or slow/long_past.py, which uses one after 600,000 retractions.

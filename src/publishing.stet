@@ -14,7 +14,7 @@ import ./vocabularies { VocabularyId }
 
 // A row's position counts all the merges that came before it, so it never changes. Ranks aren't
 // stored, so a retraction only writes the rows that it takes out.
-data Placed is Row { position: Int, entry: Entry }
+pub data Placed is Row { position: Int, entry: Entry }
 
 // What a publication loads. A past may be of any length, so this has only the latest version's
 // rows.

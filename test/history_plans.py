@@ -1,9 +1,9 @@
 #!/usr/bin/env python3
 """Draws a history, and checks each search by version, whatever Postgres knows of the table.
 
-A search has to list just its part of the history. Most of an item's cost is in looking up its
-versions, so that may only be done for those that are listed. Passing over a merge costs about a
-twentieth as much, so all of a search's pages together may pass over the history 20 times.
+A search has to list just its part of the history, and look up versions only for what it lists.
+Passing over a merge costs far less than listing it, so all of a search's pages together may pass
+over the history five times.
 """
 import random
 
@@ -56,7 +56,7 @@ def check_searches(vocabulary, analyzed_after):
 
         assert items == [item for item in whole if all(item.get(name) == search[name] for name in search)]
         told = f"{query} read {read} merges and looked up {lookups} versions for {len(items)} items of {vocabulary}"
-        assert read <= 20 * len(whole) and lookups <= 2 * len(items) + 10 * (1 + len(items) // limit), told
+        assert read <= 5 * len(whole) and lookups <= 2 * len(items) + 10 * (1 + len(items) // limit), told
 
         # A small version is found without passing over the rest.
         if analyzed_after == 8 and any(sum(item.get(name) == search[name] for item in whole) < 100 for name in search):
