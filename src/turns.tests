@@ -43,7 +43,7 @@ fn while_approving(client: TestClient, proposal: Str, meanwhile: concurrent fn()
   )
 }
 
-fn after(time: Duration, step: fn()) {
+pub fn after(time: Duration, step: fn()) {
   _ = tasks.sleep(time)
   step()
 }

@@ -6,6 +6,7 @@ import ./proposals { approval, new_proposal, new_pruning, publish, try_proposing
 import ./retractions { retraction }
 import ./script_keys { new_key, script_with }
 import ./teams { new_member, new_team }
+import ./turns { after, upload }
 import ./versions { downloaded }
 
 with scenarios
@@ -69,6 +70,12 @@ pub fn renaming(client: TestClient, vocabulary: Str, name: Str) -> Reply {
 pub fn renamed(owner: TestClient, vocabulary: Str, name: Str) -> Text {
   expect renaming(owner, vocabulary, name).text_at("name") == name
   "{vocabulary.cut_last('/').0}/{name}"
+}
+
+// `holder` is the current name of the vocabulary that has kept the name which was asked for.
+pub fn expect_held_by(holder: Str, reply: Reply) {
+  expect reply.status() == 409 and reply.text_at("error") == "name_taken"
+  expect reply.text_at("message").words().last() == holder
 }
 
 data Lab { ann: TestClient, bob: TestClient, cyd: TestClient, script: TestClient, team: Text }
@@ -268,6 +275,47 @@ test "a name is free again if its vocabulary gave it up before any proposal" {
     }
 
     expect downloaded(lab.script, fr, 1) == "l+e"
+  })
+}
+
+test "a first proposal that's still arriving goes to the vocabulary that it was sent to" {
+  with_server(() => {
+    lab = new_lab()
+    german = new_vocabulary(lab.ann, lab.team, "german")
+    (proposed, _) = tasks.all(
+      () => upload(lab.bob, german, 8s),
+      () => after(1s, () => {
+        expect renaming(lab.ann, german, "de").status() == 200
+        expect_held_by("de", lab.ann.post("{lab.team}/vocabularies", `{"name":"german"}`))
+      }),
+    )
+
+    expect proposed.status() == 201 and proposed.int_at("number") == 1
+    expect lab.cyd.get("{lab.path("de")}/proposals").text_at("items.0.proposed_by") == "bob"
+    expect lab.listed() == "de:0 french:0 test2:2"
+  })
+}
+
+test "a job that's waiting for a first version outlasts a rename" {
+  with_server(() => {
+    lab = new_lab()
+    (ann, french) = (lab.ann, lab.path("french"))
+    dutch = new_vocabulary(ann, lab.team, "dutch")
+    proposal = new_proposal(lab.bob, french, "t+h")
+    (fr, nl) = (renamed(ann, french, "fr"), renamed(ann, dutch, "nl"))
+    for client in [lab.script, ann] {
+      for path in [french, dutch] {
+        reply = client.get("{path}/versions")
+        expect reply.status() == 200 and reply.json_at("items") == "[]"
+      }
+    }
+
+    _ = approval(ann, proposal)
+    expect lab.script.get("{french}/versions").int_at("items.0.number") == 1
+    expect lab.script.get("{french}/versions/1/merges.csv").body
+      == "rank,left,right,token\r\n0,74,68,7468\r\n"
+    expect_held_by("nl", renaming(ann, fr, "dutch"))
+    expect renaming(ann, nl, "dutch").status() == 200
   })
 }
 
