@@ -142,6 +142,7 @@ pub type Vocabularies {}
 Vocabularies is tables.OfTenant {
   name = "vocabulary"
   tenant_column = "team"
+  fixed = ["name"]
 }
 
 pub fn vocabularies<least>(member: InTeam<least>) -> sql.Rows<Vocabularies> {

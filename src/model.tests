@@ -10,7 +10,7 @@ import ./ledger { Rule, breaks_no_rule, model_without }
 import ./main { with_server }
 import ./script_keys { new_key, script_with }
 import ./teams { give_role, new_team }
-import ./vocabularies { new_vocabulary }
+import ./vocabularies { expect_held_by, new_vocabulary }
 
 with scenarios
 
@@ -75,11 +75,11 @@ data Contents {
   shown: List<Retract>,
 }
 
-// Requests go to `path`, which ends in its name or in one that it has kept.
+// Requests go to `path`, which ends in its name or in one that it has had.
 type Model {
   team: Text,
   name: Text,
-  kept_names: List<Text> = [],
+  former_names: List<Text> = [],
   path: Text,
   script: TestClient,
   proposals: List<(Proposal, Contents)> = [],
@@ -87,7 +87,7 @@ type Model {
   history: List<HistoryItem> = [],
 }
 
-fn Model.names(self) -> List<Text> { @kept_names + [@name] }
+fn Model.names(self) -> List<Text> { @former_names + [@name] }
 
 fn Model.go_by(edit self, name: Str) { @path = "{@team}/vocabularies/{name}" }
 
@@ -287,14 +287,14 @@ fn Model.retract(edit self, sender: Sender, token: Str, with_dependents: Bool, i
   }
 }
 
-// `taken` has the names of the team's other vocabularies.
-fn Model.rename(edit self, sender: Sender, name: Text, taken: [Text]) {
+// `holder` is the current name of another vocabulary in the team that has had this one.
+fn Model.rename(edit self, sender: Sender, name: Text, holder: Text?) {
   reply = sender.post("{@path}/rename", json.object().put("name", name).finish())
-  if taken.has(name) { return expect_refusal(reply, "name_taken") }
+  if holder is some(current) { return expect_held_by(current, reply) }
 
   expect reply.status() == 200 and reply.text_at("name") == name
   expect reply.int_at("latest_version") == @versions.size
-  if not @proposals.is_empty() { @kept_names.push_unique(@name) }
+  @former_names.push_unique(@name)
   @name = name
   @go_by(name)
 }
@@ -311,12 +311,7 @@ fn Model.compare(self, reader: TestClient) {
   }
 
   expect @script.get("{@path}/versions/{@versions.size + 1}/merges.csv").status() == 404
-  if @versions.is_empty() and not @path.ends_with("/{@name}") {
-    expect @script.get("{@path}/versions").status() == 404
-  } else {
-    expect items<Version>(@script, "{@path}/versions") == @versions.map(each => each.0)
-  }
-
+  expect items<Version>(@script, "{@path}/versions") == @versions.map(each => each.0)
   expect items<HistoryItem>(reader, "{@path}/history") == @history
   expect items<Proposal>(reader, "{@path}/proposals") == @proposals.map(each => each.0)
   if @proposals.last() is some((proposal, contents)) {
@@ -399,13 +394,29 @@ fn Model.take_a_step(edit self, edit rng: Rng, sender: Sender) {
 }
 
 // There are few names, so that they're often taken, or were.
-fn draw_rename(edit rng: Rng, edit models: [Model], sender: Sender) {
+fn draw_rename(edit rng: Rng, edit models: [Model], owner: TestClient, key: Str) {
   at = rng.below(models.size)
   (team, name) = (copy models[at].team, copy models[at].name)
   others = models.filter(model => model.team == team and model.name != name)
   names: List<Text> = ["english", "french", "a", "b", "c", "d"]
-  models[at].rename(sender, pick(edit rng, names), others.flat_map(model => model.names()))
-  compare_list(sender.client, team, models)
+  wanted = pick(edit rng, names)
+  sender = Sender {
+    client: owner.with_header("idempotency-key", key),
+    sends_twice: rng.chance(0.2),
+  }
+
+  models[at].rename(sender, wanted, others.first_where(model => model.names().has(wanted))?.name)
+
+  // Every name that has led to the vocabulary still does, and no new one can have it.
+  edit model = models[at]
+  for each in model.names() {
+    body = json.object().put("name", each).finish()
+    expect_held_by(model.name, owner.post("{team}/vocabularies", body))
+    model.go_by(each)
+    model.compare(owner)
+  }
+
+  compare_list(owner, team, models)
 }
 
 test "every download, the history and each reply agree with a plain model" (seed: sim.Seed) {
@@ -433,10 +444,7 @@ test "every download, the history and each reply agree with a plain model" (seed
     var rng = random.new(seed)
     for step in 0..140 {
       // The first renames find vocabularies that are still empty.
-      if step < 5 or rng.chance(0.1) {
-        owner = ann.with_header("idempotency-key", "rename-{step}")
-        draw_rename(edit rng, edit models, Sender { client: owner, sends_twice: rng.chance(0.2) })
-      }
+      if step < 5 or rng.chance(0.1) { draw_rename(edit rng, edit models, ann, "rename-{step}") }
 
       edit model = models[pick(edit rng, [0, 0, 0, 0, 1, 2])]
       model.go_by(pick(edit rng, model.names()))
