@@ -1,7 +1,7 @@
 # Notes
 
 ## Open questions about the spec
-- **What should a vocabulary's old name do after a rename?** The ticket doesn't say. Jobs pin a version by a path that has the name in it, so giving that name to another vocabulary would change what they download (rule 4), or what a reviewer approves (rule 9). So the old name goes on working and stays taken, unless the vocabulary had no proposal or version yet. The price is that a team can't reuse such a name, or swap two.
+None.
 
 ## What must always hold
 1. The ranks in a version run from zero upward, with no gaps or repeats.
@@ -17,14 +17,15 @@
 11. A rename changes no other vocabulary, and a refused one changes nothing.
 12. Nobody's slow upload delays anyone else.
 13. Listing a version's part of the history never takes much longer than listing all of it.
+14. A name that has led to a vocabulary goes on leading to it, on every route.
 
 ## Other rules
 - A team always has an owner, so its last one can't leave or step down.
 - An owner adds people by their exact account name, without asking them. Anyone but the last owner may leave, and that one can hand the team on first.
 - A vocabulary belongs to one team. Others get it by being added as members, or through one of the team's keys.
 - Only an owner renames a vocabulary. That publishes no version, and changes no proposal or number.
-- A vocabulary keeps each name that it has had since its first proposal. All of its routes work under any of them, it may go back to one, and no other vocabulary in the team can take one. A name that it gave up before then is free.
-- Under a former name, a vocabulary that has no version yet has no list of versions either, so that a key can't tell that it has a proposal.
+- A vocabulary keeps every name that it has had since it was made, even a mistyped one. It may go back to any, and no other vocabulary in the team can take one. Names that an older build freed stay free.
+- A key can't tell whether a vocabulary has a proposal, under any of its names.
 - A proposal is judged once all of it has arrived. If its sender has been removed by then, it gets 404 and isn't saved.
 - Approving a proposal publishes it, and one may approve one's own. A rejected proposal makes no version, and is kept. A direct retraction needs no review.
 - A token is known by its bytes, so `ab`+`c` and `a`+`bc` make the same token.

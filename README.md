@@ -77,9 +77,9 @@ A build from before pruning shows only such a proposal's new merges, so don't re
 ## Renaming
 A renamed vocabulary keeps its versions, proposals and history, and is listed under its new name.
 
-**Its old name goes on working, and stays taken,** so that a job which pinned `test2/versions/1` always gets the same file. Every route works under a former name, where `GET V` shows the current one, and a download is named after the path that you used. A vocabulary can go back to a former name, but giving that to another gets 409 `name_taken`. The exception is a name that it gave up before its first proposal, which is free again and gets 404.
+**Every name that it has had goes on working, and stays taken,** whether or not it had a proposal or a version. So a job which pinned `test2/versions/1` always gets the same file, and one that's waiting for a first version goes on getting an empty list. Every route works under a former name, where `GET V` shows the current one, and a download is named after the path that you used. A vocabulary can go back to a former name, but giving that to another gets 409 `name_taken`, whose `message` has the holder's current name.
 
-A build from before renaming knows a vocabulary only by the name that it had at its first proposal. If it tries to make a vocabulary under one of the later names, the database refuses, and the request gets a 500.
+A build from before renaming knows a vocabulary only by the first name that it has kept. If it tries to make a vocabulary under one of the later names, the database refuses, and the request gets a 500. So does a build that freed names, if it tries to rename a vocabulary that has no proposal. Names that it has already freed stay free.
 
 ## Limits
 A token has up to 1,024 bytes, a note 2,000 characters and a proposal 16 MiB of JSON, which has to arrive within two minutes. It holds up no other request meanwhile. A version has up to 300,000 merges and 8 MiB of tokens, and merges that would take the latest one past either get 409 `over_quota`. Retracted merges don't count, and nothing limits how many a vocabulary has had. A vocabulary has up to 100 open proposals. A team has up to 1,000 vocabularies, and someone who still owns 100 teams that they made can't make another.
@@ -120,13 +120,13 @@ Finding those rows is only tested: that a name, current or former, leads to the 
 ## What's checked at run time
 - A ledger's rules are checked as it's loaded for a change. Once it's saved, the new version's rows are read back, compared and checked again before the commit.
 - Each download checks that its rows came in order of position, that the table has as many merges as when it was published, and that it keeps the rules on inputs and duplicates. If not, it gets a 500 and no file. The checks on order and on the rules are proved to pass just when they should, and to come before every file.
-- The database refuses to change or delete a published version or its merges. It also keeps versions numbered from 1 with no gaps, checks each new one's counts against its merges, and has a version for a proposal just when that's approved. That version has to add and retract as many merges as the proposal does. A name that a version has been served under can't be dropped, or passed to another vocabulary. That holds whichever program asks, unless that one drops or disables the rules.
+- The database refuses to change or delete a published version or its merges. It also keeps versions numbered from 1 with no gaps, checks each new one's counts against its merges, and has a version for a proposal just when that's approved. That version has to add and retract as many merges as the proposal does. A vocabulary's name, current or former, can't be dropped, or passed to another vocabulary. That holds whichever program asks, unless that one drops or disables the rules.
 
 ## What's only tested
 The SQL, the other HTTP routes, renaming, the names in the history, roles and keys, keeping teams apart, the other quotas, and what happens when people act at once or the server fails partway.
 - src/model.tests draws proposals, prunings, reviews, retractions, renames, repeats and restarts, and sends them through the routes and Postgres. It compares each reply with a plain model, and after each publication every download so far and the history.
 - src/access.tests tries every route as another team, as each role and as someone who has left, and searches for requests that break one of the database's rules or get a 500. For a vocabulary's routes, it also tests that no status or body tells an outsider what exists, or tells a key about an open proposal.
-- test/quotas.py reaches the quotas of merges and bytes on the built server, also with two proposals that only fit apart, makes room by retracting, and swaps merges in a full vocabulary. src/upgrade.tests starts on an older build's full vocabulary, and on its open proposal. Scenes race for the last team, vocabulary and open proposal, race prunings with other approvals, and race renames with each other, a new vocabulary, a first proposal and an approval.
+- test/quotas.py reaches the quotas of merges and bytes on the built server, also with two proposals that only fit apart, makes room by retracting, and swaps merges in a full vocabulary. src/upgrade.tests starts on an older build's full vocabulary, its open proposal and its renames. Scenes race for the last team, vocabulary and open proposal, race prunings with other approvals, and race renames with each other, a new vocabulary, a first proposal and an approval.
 - src/script_keys.tests draws keys, roles and departures in two teams, and checks whose each listed key is.
 - src/turns.tests piles writes up behind a 90 s publication. They all have to succeed, and other teams have to be answered at once. It also draws slow senders of every kind of write, who mustn't delay anyone else, and test/slow_uploads.py trickles large proposals into the built server.
 - test/real_size.py takes 50,000 merges through the built server and prunes 1,000 of 32,000, test/many_versions.py checks that a merge costs no more after many versions, test/renaming.py that a rename touches no merges, and test/past_is_not_read.py that changes and recent downloads don't read merges that were retracted earlier. test/history_search.py and test/history_plans.py count what a search by version reads, with Postgres's statistics missing, stale and fresh. The gate doesn't run slow/largest.py, which fills vocabularies to their limits, slow/large_history.py, which times those searches among 4,800,000 other merges, slow/pruning.py, which times a pruning and makes the largest ones, slow/largest_rename.py, which times the renaming of a full vocabulary, or slow/long_past.py, which uses one after 600,000 retractions.

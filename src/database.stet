@@ -223,8 +223,8 @@ pub Migrations is db.Schema {
         """,
     ),
 
-    // Once other rows refer to a vocabulary's `name`, that stays, and serves as its id. Each name
-    // that it's given later is an alias, and `renamed_to` is the one that it has now.
+    // A vocabulary's `name` is its first, and serves as its id. Each name that it's given later is
+    // an alias, and `renamed_to` is the one that it has now.
     db.step(
       "create_alias",
       """
@@ -260,5 +260,13 @@ pub Migrations is db.Schema {
             and vocabulary.name <> alias.vocabulary)
         """,
     ),
+
+    // An older build would free the name of a vocabulary that has no proposal, by renaming it.
+    db_rules.on_update(
+      "first_name_is_final",
+      "vocabulary",
+      "new.team = old.team and new.name = old.name",
+    ),
+    db_rules.on_delete("vocabulary_is_kept", "vocabulary", "false"),
   ]
 }

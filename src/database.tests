@@ -163,7 +163,7 @@ test "the database refuses an approval that does only a part of its proposal" {
   })
 }
 
-test "the database keeps each name that a version was pinned under for its own vocabulary" {
+test "the database keeps each name for the vocabulary that has had it" {
   with_server(() => {
     ann = sign_up("ann")
     team = new_team(ann)
@@ -179,6 +179,10 @@ test "the database keeps each name that a version was pinned under for its own v
     expect breaks(rule, "insert into alias select id, 'a', 'other' from team")
     expect breaks("alias_is_final", "update alias set vocabulary = 'other' where name = 'b'")
     expect breaks("alias_is_kept", "delete from alias where name = 'b'")
+
+    // An older build would send the first of these to rename a vocabulary that has no proposal.
+    expect breaks("first_name_is_final", "update vocabulary set name = 'd' where name = 'other'")
+    expect breaks("vocabulary_is_kept", "delete from vocabulary where name = 'other'")
 
     link = "a link to another record"
     expect breaks(link, "update vocabulary set name = 'd' where name = 'a'")

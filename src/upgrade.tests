@@ -2,7 +2,7 @@
 import json { Json }
 import sql
 import server/db { Schema }
-import server/scenarios { TestClient }
+import server/scenarios { TestClient, kill, start }
 import server/test_db
 import ./accounts { sign_up }
 import ./database { Migrations, send_directly }
@@ -12,7 +12,7 @@ import ./proposals { approval, new_pruning }
 import ./retractions { retraction }
 import ./tokens { Token }
 import ./versions { downloaded }
-import ./vocabularies { renamed }
+import ./vocabularies { expect_held_by, new_vocabulary, renamed }
 
 with scenarios
 
@@ -155,5 +155,31 @@ test "an older build's vocabulary can be renamed" {
       expect downloaded(ann, path, 1) == "t+h th+e i+n in+g a+n the+n"
       expect downloaded(ann, path, 2) == "t+h th+e i+n in+g a+n the+n o+n"
     }
+  })
+}
+
+// The last build that freed a name which was given up before any proposal had this many migrations.
+const steps_while_freeing_names = 33
+
+// What it saved once `one` was renamed to `two`, and `english`, which has a version, to `en`.
+const renames: Sql = """
+  insert into vocabulary values ('tenant:old', 'two', 0);
+  insert into alias values ('tenant:old', 'en', 'english');
+  update vocabulary set renamed_to = 'en' where name = 'english'
+  """
+
+test "a name that an older build freed stays free, and the others are kept from then on" {
+  steps = Migrations.steps[..steps_while_freeing_names]
+  test_db.run(main.main, steps, inserts: [open_proposal, renames], () => {
+    (ann, team) = (new_owner(), "/teams/tenant:old")
+    _ = new_vocabulary(ann, team, "one")
+    expect downloaded(ann, "{team}/vocabularies/english", 1) == "t+h th+e i+n in+g a+n the+n"
+
+    _ = renamed(ann, "{team}/vocabularies/two", "three")
+    kill()
+    start([])
+    expect ann.get("{team}/vocabularies/two").text_at("name") == "three"
+    expect_held_by("three", ann.post("{team}/vocabularies", `{"name":"two"}`))
+    expect_held_by("en", ann.post("{team}/vocabularies", `{"name":"english"}`))
   })
 }

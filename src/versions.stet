@@ -11,7 +11,7 @@ import ./ledger { table_of }
 import ./merges { Merge, first_fault, is_sound }
 import ./publishing
 import ./table_file { file_of }
-import ./vocabularies { Found, Name, VocabularyId }
+import ./vocabularies { Name, VocabularyId }
 
 pub fn add_routes(edit router: http.Router<Text>) {
   // These are the only routes that take a script's key.
@@ -52,11 +52,7 @@ fn list_versions(
   name: Name,
   paging: owned.Wanted<100>,
 ) -> Page<Version> {
-  Found { id, vocabulary } = vocabularies.find(edit tx, reader, name)
-
-  // This former name was kept for a proposal that isn't published, which a key mustn't learn of.
-  if vocabulary.name != name and vocabulary.latest_version == 0 { fail error.not_found() }
-
+  id = vocabularies.find(edit tx, reader, name).id
   tx.page<Version>(versions(reader, id), "number", paging.page())
 }
 

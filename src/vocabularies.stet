@@ -52,7 +52,7 @@ fn all<least>(member: InTeam<least>) -> sql.Rows<Found> {
     """
 }
 
-// Returns the vocabulary that has this name now, or that has kept it from before a rename.
+// Returns the vocabulary that has this name now, or had it before a rename.
 fn holder_of<least>(edit tx: Tx, member: InTeam<least>, name: Str) -> Found? {
   tx.one<Found>("""
     select * from {all(member)} found
@@ -71,8 +71,10 @@ pub fn latest_version(edit tx: Tx, researcher: Researcher, id: VocabularyId) -> 
 
 data NewName is Json { name: Name }
 
-fn name_taken() -> error.Error {
-  error.conflict("the team has a vocabulary of that name", code: "name_taken")
+// A name has only a few plain characters, so it's safe in a message.
+fn name_taken(holder: Found) -> error.Error {
+  message = error.any_text("that name belongs to the vocabulary called {holder.vocabulary.name}")
+  error.conflict(message, code: "name_taken")
 }
 
 fn add_vocabulary(researcher: Researcher, edit tx: Tx, new: NewName) -> Created<Vocabulary> {
@@ -82,7 +84,7 @@ fn add_vocabulary(researcher: Researcher, edit tx: Tx, new: NewName) -> Created<
   }
 
   // The team is locked, so the name stays free until the commit.
-  if holder_of(edit tx, researcher, new.name) is not none { fail name_taken() }
+  if holder_of(edit tx, researcher, new.name) is some(holder) { fail name_taken(holder) }
 
   Created(row.required(tx.execute_one<Vocabulary>("""
     insert into {access.writable_vocabularies(researcher)} (name) values ({new.name}) returning *
@@ -101,21 +103,18 @@ fn show_vocabulary(reader: Reader, edit tx: Tx, name: Name) -> Vocabulary {
 fn rename(owner: Owner, edit tx: Tx, name: Name, new: NewName) -> Vocabulary {
   Found { id, vocabulary } = find(edit tx, owner, name)
   if new.name == vocabulary.name { return vocabulary }
-  if holder_of(edit tx, owner, new.name) is some(holder) and holder.id != id { fail name_taken() }
-
-  // Jobs pin versions, and reviewers approve proposals, by paths that have the name in them. So the
-  // old name is only given up if there's neither. A first version always comes from a proposal.
-  proposals = access.proposals(owner).where("vocabulary = {id}")
-  own_row = access.renamable_vocabularies(owner).where("name = {id}")
-  if tx.one<Int>("select number from {proposals} limit 1") is none {
-    tx.must_change("update {own_row} set name = {new.name}")
-  } else {
-    tx.execute("""
-      insert into {access.writable_aliases(owner)} (name, vocabulary) values ({new.name}, {id})
-      on conflict (team, name) do nothing
-      """)
-    tx.must_change("update {own_row} set renamed_to = {new.name}")
+  if holder_of(edit tx, owner, new.name) is some(holder) and holder.id != id {
+    fail name_taken(holder)
   }
+
+  // Jobs and reviewers may be using any of its names, so it keeps them all.
+  tx.execute("""
+    insert into {access.writable_aliases(owner)} (name, vocabulary) values ({new.name}, {id})
+    on conflict (team, name) do nothing
+    """)
+  tx.must_change("""
+    update {access.renamable_vocabularies(owner)} set renamed_to = {new.name} where name = {id}
+    """)
 
   Vocabulary { ..vocabulary, name: new.name }
 }

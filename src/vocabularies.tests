@@ -184,7 +184,7 @@ test "a rename that's refused, or is to the same name, changes nothing" {
     before = lab.contents(test2)
 
     taken = renaming(ann, test2, "french")
-    expect taken.status() == 409 and taken.text_at("error") == "name_taken"
+    expect_held_by("french", taken)
     for name in ["English", "", "a".repeat(65)] {
       expect renaming(ann, test2, name).status() == 400
     }
@@ -257,24 +257,20 @@ test "a version that's pinned under a former name stays, since nothing else can 
   })
 }
 
-test "a name is free again if its vocabulary gave it up before any proposal" {
+test "a name stays taken even if its vocabulary gave it up before any proposal" {
   with_server(() => {
     lab = new_lab()
     (ann, french) = (lab.ann, lab.path("french"))
-    before = lab.contents(lab.path("test2"))
-    fr = renamed(ann, french, "fr")
-    expect ann.get(french).status() == 404
-    _ = publish(ann, fr, "l+e")
-
-    if each(true, false) {
-      _ = new_vocabulary(ann, lab.team, "french")
-      expect lab.listed() == "fr:1 french:0 test2:2"
-    } else {
-      expect lab.contents(renamed(ann, lab.path("test2"), "french")) == before
-      expect lab.listed() == "fr:1 french:2"
+    fr = renamed(ann, renamed(ann, french, "typo"), "fr")
+    for name in ["french", "typo"] {
+      expect ann.get(lab.path(name)).text_at("name") == "fr"
+      expect try_adding(ann, lab.team, name) == 409
+      expect_held_by("fr", renaming(ann, lab.path("test2"), name))
     }
 
-    expect downloaded(lab.script, fr, 1) == "l+e"
+    _ = publish(ann, lab.path("typo"), "l+e")
+    for path in [french, fr] { expect downloaded(lab.script, path, 1) == "l+e" }
+    expect lab.listed() == "fr:1 test2:2"
   })
 }
 
@@ -353,7 +349,7 @@ test "of those who take one name at once, just one gets it" {
   })
 }
 
-test "a first proposal that races a rename is refused, or stays where it was made" {
+test "a first proposal that races a rename stays where it was made" {
   set_time_limit(120s)
   with_server(() => {
     lab = new_lab()
@@ -363,10 +359,9 @@ test "a first proposal that races a rename is refused, or stays where it was mad
       else => try_proposing(sessions[i], french, "l+e").status()
     }))
 
-    is_proposed = statuses[1] == 201
-    expect statuses == if is_proposed { [200, 201] } else { [200, 404] }
+    expect statuses == [200, 201]
     for path in [french, lab.path("fr")] {
-      expect lab.cyd.get("{path}/proposals/1").status() == if is_proposed { 200 } else { 404 }
+      expect lab.cyd.get("{path}/proposals/1").status() == 200
     }
   })
 }

@@ -57,6 +57,12 @@ def dismiss_bob():
     call(key["key"], french + "/versions/1/merges.csv", status=401)
 
 
+def rename_german():
+    call(ann, german + "/rename", {"name": "de"})
+    refusal = call(ann, team + "/vocabularies", {"name": "german"}, 409)
+    assert refusal["error"] == "name_taken" and refusal["message"].endswith(" de")
+
+
 with server():
     ann, bob, cyd = (
         call(None, "/accounts", {"name": name, "password": PASSWORD})["token"] for name in ["ann", "bob", "cyd"]
@@ -71,6 +77,10 @@ with server():
     call(ann, english + "/proposals", {"merges": as_json([(b"t", b"h")])}, 201)
     replies = while_uploading([bob, cyd], english, 50_000, review)
     assert sorted((status, body["number"]) for status, body in replies) == [(201, 2), (201, 3)]
+
+    german = new_vocabulary("german")
+    assert while_uploading([bob], german, 5_000, rename_german) == [(201, {"number": 1, "status": "open"})]
+    assert [each["proposed_by"] for each in call(ann, team + "/vocabularies/de/proposals")["items"]] == ["bob"]
 
     french = new_vocabulary("french")
     publish(ann, french, [(b"t", b"h")])
