@@ -136,6 +136,48 @@ test "every kind of write outwaits its team's longest publication" {
   })
 }
 
+// ## Many busy teams
+
+// Returns a new team's owner, its job's client, and a vocabulary whose version 1 has t+h.
+fn new_job() -> (TestClient, TestClient, Text) {
+  ann = sign_up("ann")
+  team = new_team(ann)
+  vocabulary = new_vocabulary(ann, team)
+  _ = publish(ann, vocabulary, "t+h")
+  script = script_with(new_key(ann, team))
+  (ann, script, vocabulary)
+}
+
+test "a job's download isn't held up by seven busy teams, or by twelve" {
+  set_time_limit(120s)
+  with_server(() => {
+    (_, script, english) = new_job()
+    busy = List.filled_by(each(7, 12), i => {
+      owner = patient(sign_up("owner{i}"))
+      team = new_team(owner)
+      proposal = new_proposal(owner, new_vocabulary(owner, team, "large"), "t+h")
+      (owner, team, proposal)
+    })
+
+    _ = tasks.map_index(4, part => match part {
+      0 => stall_large_vocabularies(90s)
+      1 => after(1s, () => {
+        _ = tasks.map(busy, ((owner, _, proposal)) => {
+          expect approval(owner, proposal).status() == 201
+        })
+      })
+      2 => after(2s, () => {
+        _ = tasks.map(busy, ((owner, team, _)) => new_vocabulary(owner, team))
+      })
+      else => for _ in 0..10 {
+        after(10s, () => {
+          expect downloaded(script.with_timeout(2s), english, 1) == "t+h"
+        })
+      }
+    })
+  })
+}
+
 // ## Slow uploads
 
 // Sends a proposal that takes this long to arrive. It's too large to be read before its sign-in.
