@@ -1,4 +1,5 @@
 // What others see while a publication takes a long time.
+import json
 import random
 import sim
 import tasks
@@ -178,12 +179,75 @@ test "a job's download isn't held up by seven busy teams, or by twelve" {
   })
 }
 
+test "however many teams are busy, reads are answered at once and every write succeeds" (
+  seed: sim.Seed,
+) {
+  set_time_limit(5m)
+  with_server(() => {
+    (ann, script, english) = new_job()
+    var rng = random.new(seed)
+    people = List.filled_by(rng.between(1, 20), i => patient(sign_up("owner{i}")))
+
+    // Each team's first write is an approval. Some people own several teams.
+    var calls = List<(TestClient, Text, Text)>(), later = List<(TestClient, Text, Text)>()
+    for _ in 0..rng.between(1, 24) {
+      owner = people[rng.below(people.size)]
+      team = new_team(owner)
+      large = new_vocabulary(owner, team, "large")
+      calls.push((owner, "{new_proposal(owner, large, "t+h")}/approve", "\{}"))
+      for number in 0..rng.below(4) {
+        later.push(match rng.below(3) {
+          0 => (owner, "{team}/vocabularies", json.object().put("name", "v{number}").finish())
+          1 => (owner, "{large}/proposals", large_body())
+          else => (owner, "/teams", `{"name":"more"}`)
+        })
+      }
+    }
+
+    hasty = ann.with_timeout(1s)
+    _ = tasks.map_index(4, part => match part {
+      0 => stall_large_vocabularies(90s)
+      1 => after(1s, () => expect_created(calls))
+      2 => after(2s, () => expect_created(later))
+      else => after(10s, () => {
+        expect script.with_timeout(1s).get("{english}/versions/1/merges.csv").status() == 200
+        for path in ["", "/versions", "/proposals", "/history"] {
+          expect hasty.get(english + path).status() == 200
+        }
+      })
+    })
+  })
+}
+
+// Has each client post its body to its path, all at once.
+fn expect_created(calls: [(TestClient, Text, Text)]) {
+  _ = tasks.map(calls, ((client, path, body)) => { expect client.post(path, body).status() == 201 })
+}
+
+test "one busy team doesn't hold up even its own members' writes to another" {
+  with_server(() => {
+    ann = sign_up("ann")
+    (large, other_team) = (new_vocabulary(ann, new_team(ann), "large"), new_team(ann))
+    while_approving(ann, new_proposal(ann, large, "t+h"), () => {
+      _ = tasks.all(
+        () => tasks.map_index(4, _ => new_proposal(patient(ann), large, "e+r")),
+        () => after(1s, () => {
+          expect ann.with_timeout(1s).post("{other_team}/vocabularies", `{"name":"a"}`).status()
+            == 201
+        }),
+      )
+    })
+  })
+}
+
 // ## Slow uploads
 
-// Sends a proposal that takes this long to arrive. It's too large to be read before its sign-in.
+// A proposal that's too large to be read before its sign-in.
+fn large_body() -> Text { `{"merges":[{"left":"6f","right":"6e"}]}`.pad_end(100_000) }
+
+// Sends a proposal that takes this long to arrive.
 pub fn upload(client: TestClient, vocabulary: Str, time: Duration) -> Reply {
-  body = `{"merges":[{"left":"6f","right":"6e"}]}`.pad_end(100_000)
-  patient(client).with_slow_body(time).post("{vocabulary}/proposals", body)
+  patient(client).with_slow_body(time).post("{vocabulary}/proposals", large_body())
 }
 
 test "slow uploads don't put off revoking a key, or removing their sender, who then gets 404" {
