@@ -15,7 +15,7 @@ None.
 9. An approval takes out exactly the merges that the proposal showed its reviewer and adds exactly its new ones, in one version, or else changes nothing.
 10. Under its new name, a vocabulary has all the versions, proposals and history that it had before.
 11. A rename changes no other vocabulary, and a refused one changes nothing.
-12. Nobody's slow upload delays anyone else.
+12. Nobody's slow upload delays anyone else, and other teams' publications don't stall my downloads.
 13. Listing a version's part of the history never takes much longer than listing all of it.
 14. A name that has led to a vocabulary goes on leading to it, on every route.
 
@@ -27,6 +27,7 @@ None.
 - A vocabulary keeps every name that it has had since it was made, even a mistyped one. It may go back to any, and no other vocabulary in the team can take one. Names that an older build freed stay free.
 - A key can't tell whether a vocabulary has a proposal, under any of its names.
 - A proposal is judged once all of it has arrived. If its sender has been removed by then, it gets 404 and isn't saved.
+- One busy team never holds up another team's writes, though several can.
 - Approving a proposal publishes it, and one may approve one's own. A rejected proposal makes no version, and is kept. A direct retraction needs no review.
 - A token is known by its bytes, so `ab`+`c` and `a`+`bc` make the same token.
 - A proposal is approved or refused as a whole. Its new merges have to fit what it would leave of the latest version, and have room there, both when it's made and when it's approved, so it can't build on another proposal that's still open. One that no longer fits stays open.

@@ -92,7 +92,11 @@ A long past costs disk, but little time. With 1,000 merges left after 600,000 ha
 
 Paging through a history of 299,000 merges took about a second, and about as long with `?added_in=`, `?retracted_in=` or both. Such a search passes over the history once if it has more than four pages. Finding a version of one merge there took 0.002 s.
 
-A server works on two writes at a time for each team and each person, and queues the rest, so a busy team leaves database connections for the others. All teams can still be held up if seven publish large changes at once, or if some 500 writes are waiting.
+A server works on one write at a time for each team, two for each person and eight in all, and queues the rest. That's half of its 16 database connections, which `SQL_POOL` sets, so with six or more there are always some for reads. While twelve teams each approved 300,000 merges, a small download took under a second, and all of their writes were done in 40 s. These limits remain:
+- While eight teams are publishing, everyone's writes wait for one of them to finish, even revoking a key. So do those of someone who has writes under way in two busy teams.
+- A write that hasn't finished five minutes after it was sent gets a 5xx, and may be sent again.
+- If some 500 writes are waiting, other requests can be held up.
+- Reads aren't queued, so dozens of full downloads at once can delay other teams by seconds.
 
 ## What's proved
 **The rules for changing a table.** Every approval and retraction goes through this code.
@@ -128,5 +132,5 @@ The SQL, the other HTTP routes, renaming, the names in the history, roles and ke
 - src/access.tests tries every route as another team, as each role and as someone who has left, and searches for requests that break one of the database's rules or get a 500. For a vocabulary's routes, it also tests that no status or body tells an outsider what exists, or tells a key about an open proposal.
 - test/quotas.py reaches the quotas of merges and bytes on the built server, also with two proposals that only fit apart, makes room by retracting, and swaps merges in a full vocabulary. src/upgrade.tests starts on an older build's full vocabulary, its open proposal and its renames. Scenes race for the last team, vocabulary and open proposal, race prunings with other approvals, and race renames with each other, a new vocabulary, a first proposal and an approval.
 - src/script_keys.tests draws keys, roles and departures in two teams, and checks whose each listed key is.
-- src/turns.tests piles writes up behind a 90 s publication. They all have to succeed, and other teams have to be answered at once. It also draws slow senders of every kind of write, who mustn't delay anyone else, and test/slow_uploads.py trickles large proposals into the built server.
-- test/real_size.py takes 50,000 merges through the built server and prunes 1,000 of 32,000, test/many_versions.py checks that a merge costs no more after many versions, test/renaming.py that a rename touches no merges, and test/past_is_not_read.py that changes and recent downloads don't read merges that were retracted earlier. test/history_search.py and test/history_plans.py count what a search by version reads, with Postgres's statistics missing, stale and fresh. The gate doesn't run slow/largest.py, which fills vocabularies to their limits, slow/large_history.py, which times those searches among 4,800,000 other merges, slow/pruning.py, which times a pruning and makes the largest ones, slow/largest_rename.py, which times the renaming of a full vocabulary, or slow/long_past.py, which uses one after 600,000 retractions.
+- src/turns.tests piles writes up behind a 90 s publication. They all have to succeed, and other teams have to be answered at once. With up to 24 such teams, reads still have to be. It also draws slow senders of every kind of write, who mustn't delay anyone else, and test/slow_uploads.py trickles large proposals into the built server.
+- test/real_size.py takes 50,000 merges through the built server and prunes 1,000 of 32,000, test/many_versions.py checks that a merge costs no more after many versions, test/renaming.py that a rename touches no merges, and test/past_is_not_read.py that changes and recent downloads don't read merges that were retracted earlier. test/history_search.py and test/history_plans.py count what a search by version reads, with Postgres's statistics missing, stale and fresh. The gate doesn't run slow/largest.py, which fills vocabularies to their limits, slow/large_history.py, which times those searches among 4,800,000 other merges, slow/busy_teams.py, which times a download beside twelve teams' publications, slow/pruning.py, which times a pruning and makes the largest ones, slow/largest_rename.py, which times the renaming of a full vocabulary, or slow/long_past.py, which uses one after 600,000 retractions.

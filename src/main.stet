@@ -40,8 +40,12 @@ fn add_routes(edit router: http.Router<Text>) {
   router.health("/healthz", () => true)
 }
 
+// A team's second write would only hold a connection while it waited for the first. The tests of
+// races let it, to stand in for another copy of the server.
+fn main() { serve(writes_per_team: 1) }
+
 // HOSTS lists the names that the server answers to, and DATABASE_URL names the database.
-fn main() {
+fn serve(writes_per_team: Int) {
   system.private_file_modes()
   host = settings.host("HOST") else "127.0.0.1"
   port = settings.port("PORT") else 8080
@@ -55,12 +59,17 @@ fn main() {
   // publication could conflict with other teams' writes and have to start again.
   var opened = db.open_from_settings(db.all_read_committed())
 
+  // Writes may hold half of the connections, so that reads always find one.
+  connections = settings.int("SQL_POOL", 1) else 16
+  opened.set_max_connections(connections)
+  limits = turns.Limits { per_team: writes_per_team, in_all: connections.ceil_div(2) }
+
   // Working out which rows of a full vocabulary to save takes seconds, between two statements.
   opened.idle_transaction_timeout = 60s
   opened.migrate<database.Migrations>()
 
   cores.each(config.core_count(port), _ => {
-    with Db = opened, Sessions = session_sql.in_db() {
+    with Db = opened, Sessions = session_sql.in_db(), settings.Given = settings.give(limits) {
       http.serve(
         host,
         port,

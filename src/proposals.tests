@@ -1,7 +1,7 @@
 import tasks
 import server/scenarios { Reply, TestClient }
 import ./accounts { racers, sign_up }
-import ./main { with_server }
+import ./main { with_racing_server, with_server }
 import ./merges { merges_of, tokens_of }
 import ./retractions { retraction }
 import ./script_keys { new_key, script_with }
@@ -81,7 +81,7 @@ test "only so many proposals may be open" {
 }
 
 test "proposals that are made at once get their own numbers, and can't share the last place" {
-  with_server(() => {
+  with_racing_server(() => {
     ann = sign_up("ann")
     vocabulary = new_vocabulary(ann, new_team(ann))
     for _ in 0..98 { _ = new_proposal(ann, vocabulary, "t+h") }
@@ -123,7 +123,7 @@ test "a proposal that no longer fits isn't published, and stays open" {
 }
 
 test "a proposal that's approved and rejected at once gets just one of those" {
-  with_server(() => {
+  with_racing_server(() => {
     ann = sign_up("ann")
     vocabulary = new_vocabulary(ann, new_team(ann))
     proposal = new_proposal(ann, vocabulary, "t+h")
@@ -141,7 +141,7 @@ test "a proposal that's approved and rejected at once gets just one of those" {
 }
 
 test "of proposals that are approved at once, those that make the same token can't both win" {
-  with_server(() => {
+  with_racing_server(() => {
     ann = sign_up("ann")
     vocabulary = new_vocabulary(ann, new_team(ann))
     proposed = ["t+h th+e", "h+e t+he", "i+n"].map(text => new_proposal(ann, vocabulary, text))
@@ -222,7 +222,7 @@ const six = "t+h th+e i+n in+g a+n the+n"
 
 // The scene gets the owner, the team, and a vocabulary whose first version is `six`.
 fn with_six(scene: fn(TestClient, Str, Str)) {
-  with_server(() => {
+  with_racing_server(() => {
     ann = sign_up("ann")
     team = new_team(ann)
     vocabulary = new_vocabulary(ann, team)

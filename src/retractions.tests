@@ -1,7 +1,7 @@
 import tasks
 import server/scenarios { Reply, TestClient }
 import ./accounts { racers, sign_up }
-import ./main { with_server }
+import ./main { with_racing_server, with_server }
 import ./merges { token_of }
 import ./proposals { approval, new_proposal, publish }
 import ./teams { new_team }
@@ -29,7 +29,7 @@ pub fn retraction(
 }
 
 fn with_table(text: Str, scene: fn(TestClient, Str)) {
-  with_server(() => {
+  with_racing_server(() => {
     ann = sign_up("ann")
     vocabulary = new_vocabulary(ann, new_team(ann))
     _ = publish(ann, vocabulary, text)

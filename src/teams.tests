@@ -1,7 +1,7 @@
 import tasks
 import server/scenarios { TestClient }
 import ./accounts { racers, sign_up }
-import ./main { with_server }
+import ./main { with_racing_server, with_server }
 
 with scenarios
 
@@ -48,7 +48,7 @@ test "only an owner adds or removes others, but anyone may leave" {
 }
 
 test "a team keeps an owner, even if both leave at once" {
-  with_server(() => {
+  with_racing_server(() => {
     ann = sign_up("ann")
     team = new_team(ann)
     expect give_role(ann, team, "ann", "reader") == 409
@@ -68,7 +68,7 @@ test "one person can't own any number of teams" {
 }
 
 test "teams that are made at once can't share the last place in a person's quota" {
-  with_server(() => {
+  with_racing_server(() => {
     ann = sign_up("ann")
     for _ in 0..99 { _ = new_team(ann) }
     sessions = racers(["ann"; 3])

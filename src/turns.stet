@@ -1,9 +1,11 @@
-// A write that waits in Postgres for its team's lock holds a connection, which all teams share. So
-// only a few writes of any person or team are let in, and the rest wait here, where they hold none.
-// It's still the database's locks that keep the rules, since other copies have their own queues.
+// A write holds a connection to Postgres while it works, and while it waits there for its team's
+// lock. Everyone shares those, so only a few writes are let in, and the rest wait here, where they
+// hold none. It's still the database's locks that keep the rules, since other copies have their own
+// queues.
 //
 // A write only asks for its turn once all of it has arrived, so a slow sender never holds one.
 import error
+import settings
 import type_parts
 import server/db { Tx }
 import server/http { Input, SignedIn }
@@ -14,8 +16,8 @@ import server/slots
 import server/verbs
 import ./access { Researcher, TeamPath }
 
-// With two, the tests of races still reach those locks.
-const at_once = 2
+// How many writes are let in at once. main gives this to the routes.
+pub data Limits { per_team: Int, per_person: Int = 2, in_all: Int }
 
 // `max_body` is the server's, for routes that don't raise it.
 pub data InTurn { max_body: Size }
@@ -43,18 +45,27 @@ fn in_turn(
   team: Str?,
   write: fn() -> http.Response fails error.Error,
 ) -> http.Response {
-  in_queue("person {person}", () => {
-    // An outsider mustn't take a team's turn, or learn by waiting that the team is busy.
-    if team is some(id) and access.is_member(person, id) {
-      in_queue("team {id}", write)
-    } else {
-      write()
-    }
+  limits = settings.Given<Limits>.get()
+
+  // Writes that pile up for one team mustn't use up the turns that their sender has for others.
+  in_queue("person {person} in {team else ""}", limits.per_team, () => {
+    in_queue("person {person}", limits.per_person, () => {
+      // An outsider mustn't take a team's turn, or learn by waiting that the team is busy.
+      if team is some(id) and access.is_member(person, id) {
+        in_queue("team {id}", limits.per_team, () => in_queue("all", limits.in_all, write))
+      } else {
+        in_queue("all", limits.in_all, write)
+      }
+    })
   })
 }
 
 // The request's time limit ends the wait.
-fn in_queue(queue: Str, write: fn() -> http.Response fails error.Error) -> http.Response {
+fn in_queue(
+  queue: Str,
+  at_once: Int,
+  write: fn() -> http.Response fails error.Error,
+) -> http.Response {
   slots.run_when_free(queue, () => at_once, forever, write)
     else fail error.unavailable("a write's turn didn't come", code: "busy")
 }

@@ -1,7 +1,7 @@
 import tasks
 import server/scenarios { Reply, TestClient, kill, start }
 import ./accounts { racers, sign_up }
-import ./main { with_server }
+import ./main { with_racing_server, with_server }
 import ./proposals { approval, new_proposal, new_pruning, publish, try_proposing }
 import ./retractions { retraction }
 import ./script_keys { new_key, script_with }
@@ -48,7 +48,7 @@ test "a vocabulary's name is unique in its team, and it starts with no version" 
 
 test "a team has up to 1,000 vocabularies, even if the last few are added at once" {
   set_time_limit(120s)
-  with_server(() => {
+  with_racing_server(() => {
     ann = sign_up("ann")
     (team, other_team) = (new_team(ann), new_team(ann))
     for number in 0..999 { _ = new_vocabulary(ann, team, "v{number}") }
@@ -331,7 +331,7 @@ test "a reviewer approves the proposal that they saw, though it was renamed befo
 
 test "of those who take one name at once, just one gets it" {
   set_time_limit(120s)
-  with_server(() => {
+  with_racing_server(() => {
     lab = new_lab()
     sessions = racers(["ann", "ann", "bob"])
     statuses = simulate(only: [], () => tasks.map_index(3, i => match i {
@@ -351,7 +351,7 @@ test "of those who take one name at once, just one gets it" {
 
 test "a first proposal that races a rename stays where it was made" {
   set_time_limit(120s)
-  with_server(() => {
+  with_racing_server(() => {
     lab = new_lab()
     (french, sessions) = (lab.path("french"), racers(["ann", "bob"]))
     statuses = simulate(only: [], () => tasks.map_index(2, i => match i {
@@ -368,7 +368,7 @@ test "a first proposal that races a rename stays where it was made" {
 
 test "an approval and a download that race a rename both succeed" {
   set_time_limit(120s)
-  with_server(() => {
+  with_racing_server(() => {
     lab = new_lab()
     (test2, sessions) = (lab.path("test2"), racers(["ann", "bob", "cyd"]))
     _ = simulate(
