@@ -1,5 +1,6 @@
 import server/scenarios { TestClient }
 import ./accounts { sign_up }
+import ./lab { Lab, new_lab_with_bob }
 import ./main { with_server }
 import ./proposals { approval, new_proposal, new_pruning, publish }
 import ./retractions { retraction }
@@ -66,5 +67,29 @@ test "a proposal's retraction names its proposer and its approver, and a direct 
     for at, approver in [`"ann"`, "null", "null", "null"] {
       expect history.json_at("items.{at}").contains("\"retraction_approved_by\":{approver}")
     }
+  })
+}
+
+test "a search lists just the merges that meet all of its conditions" {
+  with_server(() => {
+    (Lab { ann, vocabulary, .. }, bob) = new_lab_with_bob()
+    expect approval(ann, new_pruning(bob, vocabulary, "in", "i+n")).int_at("number") == 2
+    expect retraction(bob, vocabulary, "in").int_at("number") == 3
+
+    searches: List<(Str, List<Int>)> = [
+      ("token=696E", [2, 3]),
+      ("token=696e&added_in=2", [3]),
+      ("token=696e&retracted_in=2", [2]),
+      ("token=696e&added_in=1&retracted_in=3", []),
+      ("added_in=0", []),
+      ("added_in=4", []),
+    ]
+    for (query, positions) in searches {
+      found = ann.get("{vocabulary}/history?{query}")
+      expect found.status() == 200
+      expect json.decode<List<Item>>(found.json_at("items")).map(item => item.position) == positions
+    }
+
+    expect ann.get("{vocabulary}/history?added_in=x").status() == 400
   })
 }

@@ -1,6 +1,7 @@
 import tasks
 import server/scenarios { Reply, TestClient }
 import ./accounts { racers, sign_up }
+import ./lab { Lab, new_lab_with_bob }
 import ./main { with_racing_server, with_server }
 import ./merges { merges_of, tokens_of }
 import ./retractions { retraction }
@@ -66,6 +67,27 @@ test "a malformed proposal is refused" {
     expect try_proposing(ann, vocabulary, "{"a".repeat(1024)}+a").text_at("error")
       == "token_too_long"
     expect try_proposing(ann, "{team}/vocabularies/french", "t+h").status() == 404
+  })
+}
+
+test "a note may have 2,000 characters, and a version gets its proposer's" {
+  with_server(() => {
+    (Lab { ann, vocabulary, .. }, bob) = new_lab_with_bob()
+    (longest, too_long) = ("é".repeat(2_000), "é".repeat(2_001))
+    replies = [too_long, longest].map(note => {
+      body = json.object().put("merges", merges_of("o+n")).put("note", note).finish()
+      bob.post("{vocabulary}/proposals", body)
+    })
+
+    expect replies[0].status() == 400 and replies[0].text_at("field") == "note"
+    expect replies[1].int_at("number") == 2
+
+    proposal = "{vocabulary}/proposals/2"
+    wordy = json.object().put("note", too_long).finish()
+    expect ann.post("{proposal}/approve", wordy).status() == 400
+    expect ann.post("{proposal}/approve", `{"note":"fine"}`).int_at("number") == 2
+    expect ann.get(proposal).text_at("review_note") == "fine"
+    expect ann.get("{vocabulary}/versions/2").text_at("note") == longest
   })
 }
 

@@ -1,9 +1,10 @@
 import tasks
 import server/scenarios { Reply, TestClient }
 import ./accounts { racers, sign_up }
+import ./lab { Lab, new_lab_with_bob }
 import ./main { with_racing_server, with_server }
 import ./merges { token_of }
-import ./proposals { approval, new_proposal, publish }
+import ./proposals { approval, new_proposal, publish, try_pruning }
 import ./teams { new_team }
 import ./versions { downloaded }
 import ./vocabularies { new_vocabulary }
@@ -63,6 +64,22 @@ test "a merge that others depend on is refused with a list of them, unless they'
 
     expect retraction(ann, vocabulary, "th", with_dependents: true).int_at("retracted") == 3
     expect downloaded(ann, vocabulary, 2) == "i+n"
+  })
+}
+
+test "a direct retraction and a proposed one are refused in the same words" {
+  with_server(() => {
+    (Lab { vocabulary, .. }, bob) = new_lab_with_bob()
+    for refused in [
+      retraction(bob, vocabulary, "th"),
+      try_pruning(bob, vocabulary, "th"),
+      try_pruning(bob, vocabulary, "th in"),
+    ] {
+      expect refused.status() == 409
+      expect refused.body
+        == `{"error":"has_dependents","message":"later merges depend on that one","version":1,`
+          + `"dependents":[{"rank":1,"left":"7468","right":"65","token":"746865"}]}`
+    }
   })
 }
 

@@ -7,11 +7,14 @@ import server/db
 import server/scenarios { Reply, TestClient }
 import server/test_db
 import ./accounts { sign_up }
+import ./lab { Lab, new_lab_with_bob }
 import ./main { with_server }
+import ./merges { Merge }
 import ./proposals { approval, new_proposal, publish, try_proposing }
 import ./retractions { retraction }
 import ./script_keys { new_key, script_with }
 import ./teams { give_role, new_member, new_team }
+import ./tokens { Token }
 import ./versions { downloaded }
 import ./vocabularies { new_vocabulary }
 
@@ -269,6 +272,44 @@ test "slow uploads don't put off revoking a key, or removing their sender, who t
 
     expect statuses == [404, 404]
     expect ann.get("{english}/proposals?status=open").int_at("items.size") == 0
+  })
+}
+
+test "an upload is refused if its sender is made a reader, or logs out, before it has arrived" {
+  with_server(() => {
+    (Lab { ann, team, vocabulary }, bob) = new_lab_with_bob()
+    merges = List.filled_by(5_000, i => Merge {
+      left: Token { bytes: [u8(i / 256)] },
+      right: Token { bytes: [u8(i % 256)] },
+    })
+
+    body = json.object().put("merges", merges).finish()
+    (path, time) = ("{vocabulary}/proposals", 1s * body.size / 20_000)
+    (bobs, _) = tasks.all(
+      () => bob.with_slow_body(time).post(path, body),
+      () => after(1s, () => { expect give_role(ann, team, "bob", "reader") == 204 }),
+    )
+    expect bobs.status() == 403 and bobs.text_at("error") == "wrong_role"
+
+    (anns, _) = tasks.all(
+      () => ann.with_slow_body(time).post(path, body),
+      () => after(1s, () => { expect ann.post("/logout", "").status() == 204 }),
+    )
+    expect anns.status() == 401
+    expect bob.get(path).int_at("items.size") == 1
+  })
+}
+
+test "a retraction may have 65,536 bytes, and a proposal more" {
+  with_server(() => {
+    (Lab { vocabulary, .. }, bob) = new_lab_with_bob()
+    (path, body) = ("{vocabulary}/retractions", `{"token":"696e"}`)
+    refused = bob.post(path, body.pad_end(65_537))
+    expect refused.status() == 413 and refused.text_at("error") == "too_large"
+    expect bob.post(path, body.pad_end(65_536)).int_at("number") == 2
+
+    proposal = `{"merges":[{"left":"6f","right":"6e"}]}`.pad_end(65_537)
+    expect bob.post("{vocabulary}/proposals", proposal).status() == 201
   })
 }
 

@@ -183,3 +183,28 @@ test "a name that an older build freed stays free, and the others are kept from 
     expect_held_by("en", ann.post("{team}/vocabularies", `{"name":"english"}`))
   })
 }
+
+// What that build saved for a proposal to retract `in` with its dependent, and to add o+n.
+const open_pruning: Sql = """
+  insert into proposal (team, vocabulary, number, merges, merge_count, retracts, retract_count,
+    based_on, note, proposed_by, status)
+  values ('tenant:old', 'english', 3, '[\{"left":"6f","right":"6e"}]', 1,
+    '[\{"rank":2,"merge":\{"left":"69","right":"6e"},"is_named":true},'
+      || '\{"rank":3,"merge":\{"left":"696e","right":"67"},"is_named":false}]',
+    2, 1, '', '1', 'open')
+  """
+
+test "an older build's open pruning is shown and approved as it was saved" {
+  steps = Migrations.steps[..steps_while_freeing_names]
+  test_db.run(main.main, steps, inserts: [open_proposal, open_pruning], () => {
+    (ann, vocabulary) = (new_owner(), "/teams/tenant:old/vocabularies/english")
+    shown = ann.get("{vocabulary}/proposals/3")
+    expect shown.int_at("based_on") == 1
+    expect shown.json_at("retracts")
+      == `[{"rank":2,"left":"69","right":"6e","token":"696e","named":true},`
+        + `{"rank":3,"left":"696e","right":"67","token":"696e67","named":false}]`
+
+    expect approval(ann, "{vocabulary}/proposals/3").int_at("number") == 2
+    expect downloaded(ann, vocabulary, 2) == "t+h th+e a+n the+n o+n"
+  })
+}

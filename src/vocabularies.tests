@@ -1,6 +1,7 @@
 import tasks
 import server/scenarios { Reply, TestClient, kill, start }
 import ./accounts { racers, sign_up }
+import ./lab { new_lab_with_bob }
 import ./main { with_racing_server, with_server }
 import ./proposals { approval, new_proposal, new_pruning, publish, try_proposing }
 import ./retractions { retraction }
@@ -232,6 +233,22 @@ test "a rename can be sent again under its key, and a second one outlasts a rest
     start([])
     expect renaming(retrying, lab.path("french"), "fr").body == first.body
     expect lab.listed() == "fr-2027:0 test2:2"
+  })
+}
+
+test "after a rename, a proposal is repeated only under the name that it was sent to" {
+  with_server(() => {
+    (lab, bob) = new_lab_with_bob()
+    (english, retrying) = (lab.vocabulary, bob.with_header("idempotency-key", "k"))
+    first = try_proposing(retrying, english, "o+n")
+    expect first.status() == 201 and first.int_at("number") == 2
+
+    en = renamed(lab.ann, english, "en")
+    repeat = try_proposing(retrying, english, "o+n")
+    expect repeat.status() == 201 and repeat.body == first.body
+    refused = try_proposing(retrying, en, "o+n")
+    expect refused.status() == 409 and refused.text_at("error") == "key_reused"
+    expect bob.get("{en}/proposals").int_at("items.size") == 2
   })
 }
 
