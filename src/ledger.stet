@@ -5,9 +5,8 @@ part proofs/ledger
 
 import sql { Row }
 import ./merges {
-  Fault, Merge, Ranked, all_but, bytes_made_by, dependents_of, depends_on, first_fault,
-  first_unmade, is_built_from, is_dependent, is_sound, makes, sound_without, tokens_built_from,
-  without,
+  Fault, LostMerge, Merge, all_but, bytes_made_by, depends_on, first_fault, first_unmade, is_among,
+  is_built_from_any, is_dependent, is_sound, lost_with, makes, sound_without, without,
 }
 import ./tokens { Token }
 
@@ -138,32 +137,54 @@ fn mark_retracted(edit entries: List<Entry>, latest: Int, retracted: [Merge]) {
   proof marking(old entries, latest, merge => retracted.has(merge), entries)
 }
 
-// `not_in_table` has the index of the first token that no merge makes.
-pub type Refusal = not_in_table(Size) | has_dependents(List<Ranked>)
+// Why some merges can't be retracted. `not_in_table` has the index of the first token that no merge
+// makes.
+pub type Refusal = not_in_table(Size) | has_dependents(List<LostMerge>)
 
-// Returns why the merges that make the named tokens can't be retracted, if they can't.
-pub fn Ledger.refusal_to_retract(self, named: [Token], with_dependents: Bool) -> Refusal? {
-  spec dependents = @current().filter(merge => is_dependent(@current(), merge, named))
-  spec are_made = every token in named { makes(@current(), token.bytes) }
-  claim (result is some(:not_in_table(_))) == not are_made
-  claim (result is none) == (are_made and (with_dependents or dependents.is_empty()))
-  claim if result is some(:not_in_table(at)) {
+// Returns what a retraction of the named tokens would take out of the latest version, or fails with
+// a Refusal. Direct and proposed retractions both go by this.
+pub fn Ledger.plan_retraction(self, named: [Token], with_dependents: Bool) -> List<LostMerge> {
+  spec table = @current()
+  spec dependents = table.filter(merge => is_dependent(table, merge, named))
+  spec are_made = every token in named { makes(table, token.bytes) }
+  claim succeeds == (are_made and (with_dependents or dependents.is_empty()))
+  claim if succeeds {
+    result.map(each => each.merge)
+      == table.filter(merge => is_built_from_any(table, bytes_made_by(merge), named))
+  }
+
+  claim if succeeds {
+    every each in result {
+      table.get(each.rank) == some(each.merge)
+        and each.is_named == is_among(bytes_made_by(each.merge), named)
+    }
+  }
+
+  // Nobody loses a merge that they didn't name unless they asked to.
+  claim if succeeds and not with_dependents {
+    every each in result { each.is_named }
+  }
+
+  claim (fails :not_in_table(_)) == not are_made
+  claim if fails :not_in_table(at) {
     at < named.size
-      and not makes(@current(), named[at].bytes)
-      and every token in named[..at] { makes(@current(), token.bytes) }
+      and not makes(table, named[at].bytes)
+      and every token in named[..at] { makes(table, token.bytes) }
   }
 
-  claim if result is some(:has_dependents(listed)) {
+  claim if fails :has_dependents(listed) {
     listed.map(each => each.merge) == dependents
-      and every each in listed { @current().get(each.rank) == some(each.merge) }
+      and every each in listed { table.get(each.rank) == some(each.merge) }
   }
+
+  if named.is_empty() { return [] }
 
   current = table_at(@entries, @latest)
-  if first_unmade(current, named) is some(at) { return :not_in_table(at) }
-  if with_dependents { return none }
+  if first_unmade(current, named) is some(at) { fail Refusal.not_in_table(at) }
 
-  listed = dependents_of(current, named)
-  if listed.is_empty() { none } else { :has_dependents(listed) }
+  lost = lost_with(current, named)
+  if with_dependents or lost.all(each => each.is_named) { return lost }
+  fail Refusal.has_dependents(lost.filter(each => not each.is_named))
 }
 
 // Publishes a version without the merge that makes `token`, or fails with a Refusal. The merges
@@ -184,22 +205,9 @@ pub fn Ledger.retract(edit self, token: Token, with_dependents: Bool) {
     every merge in was { bytes_made_by(merge) == token.bytes or @current().has(merge) }
   }
 
-  if @refusal_to_retract([token], with_dependents) is some(refusal) { fail refusal }
-
-  version = @latest + 1
-  lost = tokens_built_from(table_at(@entries, @latest), [token])
-  marked = @entries.map(entry => {
-    is_lost = entry.is_in(@latest) and lost.has(entry.merge.token().bytes)
-    Entry { ..entry, retracted_in: if is_lost { version } else { entry.retracted_in } }
-  })
-
-  proof marking(
-    @entries,
-    @latest,
-    merge => is_built_from(was, bytes_made_by(merge), token.bytes),
-    marked,
-  )
+  lost = @plan_retraction([token], with_dependents).map(each => each.merge)
+  prove all_but(was, lost) == without(was, token.bytes)
   proof sound_without(was, token.bytes)
-  @entries = marked
-  @latest = version
+  mark_retracted(edit @entries, @latest, lost)
+  @latest += 1
 }

@@ -47,8 +47,8 @@ test "a retraction renumbers the later ranks, in a new version" {
 test "dependents are listed, unless they're to go too" {
   var ledger = ledger_of("t+h i+n th+e the+n")
   expect ledger.retract(token_of("th"), false) fails :has_dependents([
-    Ranked { rank: 2, .. },
-    Ranked { rank: 3, .. },
+    LostMerge { rank: 2, .. },
+    LostMerge { rank: 3, .. },
   ])
   ledger.retract(token_of("th"), true)
   expect table_at(ledger.entries, 2) == merges_of("i+n")
@@ -60,10 +60,33 @@ test "a base byte can't be retracted, and nor can a merge that has gone" {
   expect ledger.retract(token_of(each("t", "in", "xy")), true) fails :not_in_table(0)
 }
 
+// Returns the ranks that would go, with a star on those that weren't named.
+fn planned(named: Str, with_dependents: Bool) -> Text {
+  ledger = ledger_of("t+h th+e i+n in+g a+n the+n")
+  lost = ledger.plan_retraction(tokens_of(named), with_dependents) catch refusal {
+    return match refusal {
+      :not_in_table(at) => "no merge for {at}"
+      :has_dependents(listed) => "needs {listed.map(each => each.rank)}"
+    }
+  }
+
+  lost.map(each => "{each.rank}{if each.is_named { "" } else { "*" }}").join(" ")
+}
+
+test planned {
+  "", true              => ""
+  "an in ing an", false => "2 3 4"
+  "then th", false      => "needs [1]"
+  "then th", true       => "0 1* 5"
+  "in th", false        => "needs [1, 3, 5]"
+  "th zz t", false      => "no merge for 1"
+  "an t", true          => "no merge for 1"
+}
+
 test "of several tokens, the first that no merge makes is refused, ahead of any dependents" {
   ledger = ledger_of("t+h th+e")
-  expect ledger.refusal_to_retract(tokens_of("th th zz t"), false) is some(:not_in_table(2))
-  expect ledger.refusal_to_retract(tokens_of("the th the"), false) is none
+  expect ledger.plan_retraction(tokens_of("th th zz t"), false) fails :not_in_table(2)
+  expect ledger.plan_retraction(tokens_of("the th the"), false) succeeds
 }
 
 test "a retracted token can be made again in another way" {

@@ -127,7 +127,7 @@ pub spec fn is_dependent(merges: [Merge], merge: Merge, pieces: [Token]) -> Bool
     and any piece in pieces { depends_on(merges, merge, piece.bytes) }
 }
 
-pub fn bytes_of(pieces: [Token]) -> Set<List<u8>> {
+fn bytes_of(pieces: [Token]) -> Set<List<u8>> {
   claim every bytes: List<u8> { result.has(bytes) == is_among(bytes, pieces) }
 
   var all = Set<List<u8>>()
@@ -157,7 +157,7 @@ pub fn first_unmade(merges: [Merge], pieces: [Token]) -> Size? {
 }
 
 // Returns the bytes of the pieces, and of each token that's built from one of them.
-pub fn tokens_built_from(merges: [Merge], pieces: [Token]) -> Set<List<u8>> {
+fn tokens_built_from(merges: [Merge], pieces: [Token]) -> Set<List<u8>> {
   proved require is_sound(merges)
   claim every merge in merges {
     result.has(bytes_made_by(merge)) == is_built_from_any(merges, bytes_made_by(merge), pieces)
@@ -181,23 +181,31 @@ pub fn tokens_built_from(merges: [Merge], pieces: [Token]) -> Set<List<u8>> {
   built
 }
 
-pub data Ranked { rank: Size, merge: Merge }
+// A merge that a retraction takes out, with its rank before that. It's either named, or depends on
+// one that is. A proposal saves these as JSON, so the fields have to keep their names.
+pub data LostMerge { rank: Size, merge: Merge, is_named: Bool }
+pub LostMerge is Json
 
-// Returns the other merges that depend on the pieces, directly or through others, in order of rank.
-pub fn dependents_of(merges: [Merge], pieces: [Token]) -> List<Ranked> {
+// Returns the merges that make the named tokens, and all that depend on those, in order of rank.
+pub fn lost_with(merges: [Merge], named: [Token]) -> List<LostMerge> {
   proved require is_sound(merges)
   claim result.map(each => each.merge)
-    == merges.filter(merge => is_dependent(merges, merge, pieces))
-  claim every each in result { merges.get(each.rank) == some(each.merge) }
+    == merges.filter(merge => is_built_from_any(merges, bytes_made_by(merge), named))
+  claim result.filter(each => not each.is_named).map(each => each.merge)
+    == merges.filter(merge => is_dependent(merges, merge, named))
+  claim every each in result {
+    merges.get(each.rank) == some(each.merge)
+      and each.is_named == is_among(bytes_made_by(each.merge), named)
+  }
 
-  (named, built) = (bytes_of(pieces), tokens_built_from(merges, pieces))
-  var dependents = List<Ranked>()
+  (wanted, built) = (bytes_of(named), tokens_built_from(merges, named))
+  var lost = List<LostMerge>()
   for rank, merge in merges {
     token = merge.token()
-    if built.has(token.bytes) and not named.has(token.bytes) {
-      dependents.push(Ranked { rank, merge })
+    if built.has(token.bytes) {
+      lost.push(LostMerge { rank, merge, is_named: wanted.has(token.bytes) })
     }
   }
 
-  dependents
+  lost
 }

@@ -28,7 +28,8 @@ test fault_in {
 }
 
 fn dependents_in(text: Str, tokens: Str) -> List<Int> {
-  dependents_of(merges_of(text), tokens_of(tokens)).map(dependent => Int(dependent.rank))
+  lost = lost_with(merges_of(text), tokens_of(tokens))
+  lost.filter(each => not each.is_named).map(dependent => Int(dependent.rank))
 }
 
 test dependents_in {

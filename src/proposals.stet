@@ -10,8 +10,8 @@ import server/row
 import server/verbs { Verbs }
 import ./access { InTeam, Reader, Researcher }
 import ./ledger { Ledger, Refusal }
-import ./merges { Fault, Merge, all_but, is_sound }
-import ./pruning { Pruned, has_gone_stale }
+import ./merges { Fault, LostMerge, Merge, all_but, is_sound }
+import ./pruning { has_gone_stale }
 import ./publishing { Credit, Published, is_within_quotas }
 import ./retractions { HasDependents, Outcome }
 import ./tokens { Token }
@@ -61,7 +61,7 @@ fn propose(researcher: Researcher, edit tx: Tx, name: Name, new: NewProposal) ->
 
   id = vocabularies.find(edit tx, researcher, name).id
   ledger = publishing.load(edit tx, researcher, id)
-  retracts = pruning.plan(ledger, new.retract, new.with_dependents) catch Refusal(refused) {
+  retracts = ledger.plan_retraction(new.retract, new.with_dependents) catch Refusal(refused) {
     match refused {
       :not_in_table(at) => fail error.with_field(retractions.no_such_merge(), "retract[{at}]")
       :has_dependents(listed) => return :refused(HasDependents.of(ledger.latest, listed))
@@ -143,7 +143,7 @@ fn list_proposals(
 
 data Retract is Json { rank: Int, left: Token, right: Token, token: Token, named: Bool }
 
-fn Retract.of(pruned: Pruned) -> Retract {
+fn Retract.of(pruned: LostMerge) -> Retract {
   Retract {
     rank: pruned.rank,
     left: pruned.merge.left,
@@ -175,7 +175,7 @@ fn show_proposal(reader: Reader, edit tx: Tx, name: Name, number: Int) -> Propos
 // What a reviewer is shown, and an approval carries out.
 data Contents is Row {
   merges: json.AsText<List<Merge>>,
-  retracts: json.AsText<List<Pruned>>,
+  retracts: json.AsText<List<LostMerge>>,
   based_on: Int?,
 }
 

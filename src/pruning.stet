@@ -1,55 +1,6 @@
-// Which merges a proposal retracts, and whether it still may once other versions are published.
-import json { Json }
-import ./ledger { Entry, Ledger, is_in_force, table_at }
-import ./merges {
-  Merge, bytes_made_by, bytes_of, dependents_of, depends_on, is_among, is_built_from_any,
-  is_dependent, is_sound, makes, tokens_built_from,
-}
-import ./tokens { Token }
-
-// A merge that a proposal retracts, with its rank in the version that the proposal is based on.
-pub data Pruned { rank: Size, merge: Merge, is_named: Bool }
-pub Pruned is Json
-
-// Returns the merges that make the named tokens and all that depend on them, in order of rank, or
-// fails with the ledger's Refusal.
-pub fn plan(ledger: Ledger, named: [Token], with_dependents: Bool) -> List<Pruned> {
-  spec table = ledger.current()
-  claim succeeds
-    == ((every token in named { makes(table, token.bytes) })
-      and (with_dependents or every merge in table { not is_dependent(table, merge, named) }))
-  claim if succeeds {
-    result.map(each => each.merge)
-      == table.filter(merge => is_built_from_any(table, bytes_made_by(merge), named))
-  }
-
-  claim if succeeds {
-    every each in result {
-      table.get(each.rank) == some(each.merge)
-        and each.is_named == is_among(bytes_made_by(each.merge), named)
-    }
-  }
-
-  // Nobody loses a merge that they didn't name unless they asked to.
-  claim if succeeds and not with_dependents {
-    every each in result { each.is_named }
-  }
-
-  if named.is_empty() { return [] }
-  if ledger.refusal_to_retract(named, with_dependents) is some(refusal) { fail refusal }
-
-  current = table_at(ledger.entries, ledger.latest)
-  (wanted, lost) = (bytes_of(named), tokens_built_from(current, named))
-  var pruned = List<Pruned>()
-  for rank, merge in current {
-    token = merge.token()
-    if lost.has(token.bytes) {
-      pruned.push(Pruned { rank, merge, is_named: wanted.has(token.bytes) })
-    }
-  }
-
-  pruned
-}
+// Whether a proposal may still retract its merges, once other versions are published.
+import ./ledger { Ledger, is_in_force, table_at }
+import ./merges { Merge, bytes_made_by, depends_on, is_among, is_sound, lost_with }
 
 // A merge that was retracted and made again has a new entry, which wasn't in the earlier version.
 spec fn has_stayed(ledger: Ledger, merge: Merge, since: Int?) -> Bool {
@@ -113,5 +64,5 @@ fn would_strand(table: [Merge], retracted: [Merge]) -> Bool {
     is_among(bytes_made_by(merge), tokens) == retracted.has(merge)
   }
 
-  not dependents_of(table, tokens).is_empty()
+  lost_with(table, tokens).any(each => not each.is_named)
 }

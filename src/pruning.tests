@@ -1,28 +1,5 @@
 import ./ledger { ledger_of }
-import ./merges { merges_of, token_of, tokens_of }
-
-// Returns the ranks that would go, with a star on those that weren't named.
-fn planned(named: Str, with_dependents: Bool) -> Text {
-  ledger = ledger_of("t+h th+e i+n in+g a+n the+n")
-  pruned = plan(ledger, tokens_of(named), with_dependents) catch refusal {
-    return match refusal {
-      :not_in_table(at) => "no merge for {at}"
-      :has_dependents(listed) => "needs {listed.map(each => each.rank)}"
-    }
-  }
-
-  pruned.map(each => "{each.rank}{if each.is_named { "" } else { "*" }}").join(" ")
-}
-
-test planned {
-  "", true              => ""
-  "an in ing an", false => "2 3 4"
-  "then th", false      => "needs [1]"
-  "then th", true       => "0 1* 5"
-  "in th", false        => "needs [1, 3, 5]"
-  "th zz t", false      => "no merge for 1"
-  "an t", true          => "no merge for 1"
-}
+import ./merges { merges_of, token_of }
 
 test "a pruning is stale for good once one of its merges has gone, even if it's made again" {
   var ledger = ledger_of("t+h a+n")

@@ -7,7 +7,7 @@ import server/row_ids
 import server/verbs { Verbs }
 import ./access { Researcher }
 import ./ledger { Refusal }
-import ./merges { Ranked }
+import ./merges { LostMerge }
 import ./publishing { Credit, Published }
 import ./tokens { Token }
 import ./vocabularies { Name, Note }
@@ -37,7 +37,7 @@ pub type HasDependents {
 
 pub HasDependents is Json
 
-pub fn HasDependents.of(version: Int, listed: [Ranked]) -> HasDependents {
+pub fn HasDependents.of(version: Int, listed: [LostMerge]) -> HasDependents {
   HasDependents { version, dependents: listed.map(Dependent.of) }
 }
 
@@ -90,7 +90,7 @@ fn retract(
   :created(published)
 }
 
-fn Dependent.of(ranked: Ranked) -> Dependent {
+fn Dependent.of(ranked: LostMerge) -> Dependent {
   Dependent {
     rank: ranked.rank,
     left: ranked.merge.left,
