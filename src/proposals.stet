@@ -13,7 +13,7 @@ import ./ledger { Ledger, Refusal }
 import ./merges { Fault, LostMerge, Merge, all_but, is_sound }
 import ./pruning { has_gone_stale }
 import ./publishing { Credit, Published, is_within_quotas }
-import ./retractions { HasDependents, Outcome }
+import ./retraction_replies { HasDependents, Outcome, ShownMerge, no_such_merge }
 import ./tokens { Token }
 import ./vocabularies { Name, Note, VocabularyId }
 import ./turns
@@ -61,9 +61,9 @@ fn propose(researcher: Researcher, edit tx: Tx, name: Name, new: NewProposal) ->
 
   id = vocabularies.find(edit tx, researcher, name).id
   ledger = publishing.load(edit tx, researcher, id)
-  retracts = ledger.plan_retraction(new.retract, new.with_dependents) catch Refusal(refused) {
-    match refused {
-      :not_in_table(at) => fail error.with_field(retractions.no_such_merge(), "retract[{at}]")
+  retracts = ledger.plan_retraction(new.retract, new.with_dependents) catch Refusal(refusal) {
+    match refusal {
+      :not_in_table(at) => fail error.with_field(no_such_merge(), "retract[{at}]")
       :has_dependents(listed) => return :refused(HasDependents.of(ledger.latest, listed))
     }
   }
@@ -72,7 +72,7 @@ fn propose(researcher: Researcher, edit tx: Tx, name: Name, new: NewProposal) ->
   retracted = retracts.map(each => each.merge)
   publishing.require_room(ledger, retracted, new.merges)
   if ledger.fault_with(retracted, new.merges) is some(fault) {
-    fail refusal(fault, ledger.merge_count() - retracted.size, new.merges)
+    fail error_for(fault, ledger.merge_count() - retracted.size, new.merges)
   }
 
   earlier = access.proposals(researcher).where("vocabulary = {id}")
@@ -98,14 +98,15 @@ fn propose(researcher: Researcher, edit tx: Tx, name: Name, new: NewProposal) ->
 // ## Reading
 
 // A `based_on` that's none is sent as null, where the summary's other such fields are left out.
-data Retracting is Row { retract_count: Int, based_on: Int? }
-Retracting is Json { writes_null = true }
+data Basis is Row { based_on: Int? }
+Basis is Json { writes_null = true }
 
 data Summary is Json, Row {
   number: Int,
   status: Status,
   merge_count: Int,
-  retracting: format.Flat<Retracting>,
+  retract_count: Int,
+  basis: format.Flat<Basis>,
   note: Text,
   proposed_by: Text,
   proposed_at: Moment,
@@ -141,22 +142,17 @@ fn list_proposals(
   tx.page<Summary>(rows, "number", paging.page())
 }
 
-data Retract is Json { rank: Int, left: Token, right: Token, token: Token, named: Bool }
+// A merge that the proposal takes out, and whether its proposer named it.
+data ShownLoss is Json { merge: format.Flat<ShownMerge>, named: Bool }
 
-fn Retract.of(pruned: LostMerge) -> Retract {
-  Retract {
-    rank: pruned.rank,
-    left: pruned.merge.left,
-    right: pruned.merge.right,
-    token: pruned.merge.token(),
-    named: pruned.is_named,
-  }
+fn ShownLoss.of(lost: LostMerge) -> ShownLoss {
+  ShownLoss { merge: format.Flat(ShownMerge.of(lost)), named: lost.is_named }
 }
 
 data Proposal is Json {
   summary: format.Flat<Summary>,
   merges: List<Merge>,
-  retracts: List<Retract>,
+  retracts: List<ShownLoss>,
 }
 
 fn show_proposal(reader: Reader, edit tx: Tx, name: Name, number: Int) -> Proposal {
@@ -168,7 +164,7 @@ fn show_proposal(reader: Reader, edit tx: Tx, name: Name, number: Int) -> Propos
   Proposal {
     summary: format.Flat(summary),
     merges: merges.value,
-    retracts: retracts.value.map(Retract.of),
+    retracts: retracts.value.map(ShownLoss.of),
   }
 }
 
@@ -245,12 +241,12 @@ fn carry_out(edit ledger: Ledger, based_on: Int?, retracted: [Merge], added: [Me
 
   publishing.require_room(ledger, retracted, added)
   ledger.replace(retracted, added) catch Fault(fault) {
-    fail refusal(fault, ledger.merge_count() - retracted.size, added)
+    fail error_for(fault, ledger.merge_count() - retracted.size, added)
   }
 }
 
 // The error's field says which of the proposal's merges is at fault.
-fn refusal(fault: Fault, first_new_rank: Int, added: [Merge]) -> error.Error {
+fn error_for(fault: Fault, first_new_rank: Int, added: [Merge]) -> error.Error {
   at = fault.rank - first_new_rank
   match fault.problem {
     :duplicate_token => error.with_field(

@@ -255,9 +255,12 @@ fn with_six(scene: fn(TestClient, Str, Str)) {
 
 // Returns each merge's token and rank, with a star on those that weren't named.
 fn retracts_in(shown: Reply) -> Text {
-  json.decode<List<Retract>>(shown.json_at("retracts"))
-    .map(each => "{each.token.bytes.utf8_lossy()}@{each.rank}{if each.named { "" } else { "*" }}")
-    .join(" ")
+  words = json.decode<List<ShownLoss>>(shown.json_at("retracts")).map(loss => {
+    merge = loss.merge.value
+    "{merge.token.bytes.utf8_lossy()}@{merge.rank}{if loss.named { "" } else { "*" }}"
+  })
+
+  words.join(" ")
 }
 
 fn is_refused(reply: Reply, code: Str) -> Bool {

@@ -3,12 +3,11 @@ import error
 import json { Json }
 import server/db { Tx }
 import server/http
-import server/row_ids
 import server/verbs { Verbs }
 import ./access { Researcher }
 import ./ledger { Refusal }
-import ./merges { LostMerge }
 import ./publishing { Credit, Published }
+import ./retraction_replies { HasDependents, Outcome, no_such_merge }
 import ./tokens { Token }
 import ./vocabularies { Name, Note }
 
@@ -18,57 +17,18 @@ pub fn add_routes(edit router: http.Router<Text>) {
 
 // The merge is named by the token that it makes, since its rank may have moved by now. Whoever has
 // seen a list of dependents can send that list's version as `if_latest`, to lose no others.
-data Retraction is Json {
+data NewRetraction is Json {
   token: Token,
   with_dependents: Bool = false,
   if_latest: Int? = none,
   note: Note = "",
 }
 
-data Dependent is Json { rank: Int, left: Token, right: Token, token: Token }
-
-// It begins with the fields of any other error.
-pub type HasDependents {
-  error: Text = "has_dependents",
-  message: Text = "later merges depend on that one",
-  version: Int,
-  dependents: List<Dependent>,
-}
-
-pub HasDependents is Json
-
-pub fn HasDependents.of(version: Int, listed: [LostMerge]) -> HasDependents {
-  HasDependents { version, dependents: listed.map(Dependent.of) }
-}
-
-pub fn no_such_merge() -> error.Error {
-  error.conflict("no merge in the latest version makes that token", code: "no_such_merge")
-}
-
-// The reply to a retraction, or to a proposal of one.
-pub type Outcome<T> = created(T) | refused(HasDependents)
-
-pub Outcome<T: Json> is http.Reply {
-  fn respond(take self) -> http.Response {
-    match self {
-      :created(made) => http.json(201, json.encode(made))
-      :refused(refusal) => http.json(409, json.encode(refusal))
-    }
-  }
-}
-
-// A refusal saves nothing, so it's never repeated.
-pub HasDependents is row_ids.Searchable {
-  skip error
-  skip message
-  skip dependents
-}
-
 fn retract(
   researcher: Researcher,
   edit tx: Tx,
   name: Name,
-  wanted: Retraction,
+  wanted: NewRetraction,
 ) -> Outcome<Published> {
   // The team is locked, so this stays the latest until the commit.
   found = vocabularies.find(edit tx, researcher, name)
@@ -88,13 +48,4 @@ fn retract(
   }
 
   :created(published)
-}
-
-fn Dependent.of(ranked: LostMerge) -> Dependent {
-  Dependent {
-    rank: ranked.rank,
-    left: ranked.merge.left,
-    right: ranked.merge.right,
-    token: ranked.merge.token(),
-  }
 }

@@ -19,7 +19,7 @@ pub fn retraction(
   with_dependents: Bool = false,
   if_latest: Int? = none,
 ) -> Reply {
-  wanted = Retraction {
+  wanted = NewRetraction {
     token: token_of(token),
     with_dependents,
     if_latest,
