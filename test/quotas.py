@@ -1,6 +1,7 @@
 #!/usr/bin/env python3
 """Reaches a version's quotas of merges and of bytes, through the built server's routes."""
-from real_size import as_csv, as_json, call, server, tree
+from helpers.api import new_team, server, sign_up
+from helpers.tables import as_csv, tree
 
 MAX_MERGES = 300_000
 MAX_BYTES = 8 << 20
@@ -25,104 +26,75 @@ def long_tokens(byte, total):
     return merges
 
 
-def propose(vocabulary, merges, status=201, retract=()):
-    body = {"merges": as_json(merges), "retract": [token.hex() for token in retract]}
-    return call(me, vocabulary + "/proposals", body, status)
-
-
-def approve(vocabulary, proposal, status=201):
-    return call(me, f"{vocabulary}/proposals/{proposal['number']}/approve", {}, status)
-
-
-def retract(vocabulary, token, with_dependents=False):
-    call(me, vocabulary + "/retractions", {"token": token.hex(), "with_dependents": with_dependents}, 201)
-
-
-def download(vocabulary, number):
-    return call(me, f"{vocabulary}/versions/{number}/merges.csv")
-
-
-def new_vocabulary(name):
-    call(me, team + "/vocabularies", {"name": name}, 201)
-    return f"{team}/vocabularies/{name}"
-
-
-def fill(name, first, rest, one_too_many):
+def fill(vocabulary, first, rest, one_too_many):
     """`first` and `rest` fill a quota exactly. Publishes `first`, and returns a proposal of `rest`."""
-    vocabulary = new_vocabulary(name)
-
     # Each of these fits the empty vocabulary, but they're too much together.
-    early, late = propose(vocabulary, first), propose(vocabulary, one_too_many)
-    approve(vocabulary, early)
-    assert approve(vocabulary, late, 409)["error"] == "over_quota"
-    assert call(me, f"{vocabulary}/proposals/{late['number']}")["status"] == "open"
-    assert call(me, vocabulary)["latest_version"] == 1
+    early, late = vocabulary.propose(first), vocabulary.propose(one_too_many)
+    vocabulary.approve(early)
+    assert vocabulary.approve(late, status=409)["error"] == "over_quota"
+    assert vocabulary.show(late)["status"] == "open"
+    assert vocabulary.get()["latest_version"] == 1
 
-    assert propose(vocabulary, one_too_many, 409)["error"] == "over_quota"
-    return vocabulary, propose(vocabulary, rest)
+    assert vocabulary.propose(one_too_many, status=409)["error"] == "over_quota"
+    return vocabulary.propose(rest)
 
 
 with server():
-    me = call(None, "/accounts", {"name": "ann", "password": "a long password"})["token"]
-    team = "/teams/" + call(me, "/teams", {"name": "lab"}, 201)["id"]
+    team = new_team(sign_up("ann"))
 
     # Saving merges is slow, so few are published here. slow/largest.py approves the full number.
     first = [(b"b", b"b"), (b"c", b"c")]
-    fill("merges", first, tree(MAX_MERGES - 2, stem_size=2), tree(MAX_MERGES - 1, stem_size=2))
+    vocabulary = team.new_vocabulary("merges")
+    fill(vocabulary, first, tree(MAX_MERGES - 2, stem_size=2), tree(MAX_MERGES - 1, stem_size=2))
 
     half = MAX_BYTES // 2
-    vocabulary, rest = fill(
-        "bytes", long_tokens(b"a", half), long_tokens(b"b", half), long_tokens(b"b", half + 1)
-    )
-    assert approve(vocabulary, rest)["number"] == 2
+    vocabulary = team.new_vocabulary("bytes")
+    rest = fill(vocabulary, long_tokens(b"a", half), long_tokens(b"b", half), long_tokens(b"b", half + 1))
+    assert vocabulary.approve(rest)["number"] == 2
 
     # A retraction makes just as much room as it takes out. With `bb`, `kept` comes to exactly 8 MiB.
     bb, cc, dd = (b"b", b"b"), (b"c", b"c"), (b"d", b"d")
     kept = long_tokens(b"a", half) + long_tokens(b"e", half - 2)
-    vocabulary = new_vocabulary("pruned")
-    approve(vocabulary, propose(vocabulary, kept[:4_000]))
-    approve(vocabulary, propose(vocabulary, kept[4_000:] + [bb]))
-    assert propose(vocabulary, [cc], 409)["error"] == "over_quota"
-    retract(vocabulary, b"bb")
-    assert propose(vocabulary, [cc, dd], 409)["error"] == "over_quota"
+    vocabulary = team.new_vocabulary("pruned")
+    vocabulary.approve(vocabulary.propose(kept[:4_000]))
+    vocabulary.approve(vocabulary.propose(kept[4_000:] + [bb]))
+    assert vocabulary.propose([cc], status=409)["error"] == "over_quota"
+    vocabulary.retract(b"bb")
+    assert vocabulary.propose([cc, dd], status=409)["error"] == "over_quota"
 
-    early, late = propose(vocabulary, [cc]), propose(vocabulary, [dd])
-    approve(vocabulary, early)
-    assert approve(vocabulary, late, 409)["error"] == "over_quota"
-    assert call(me, f"{vocabulary}/proposals/{late['number']}")["status"] == "open"
-    retract(vocabulary, b"cc")
-    assert download(vocabulary, approve(vocabulary, late)["number"]) == as_csv(kept + [dd])
+    early, late = vocabulary.propose([cc]), vocabulary.propose([dd])
+    vocabulary.approve(early)
+    assert vocabulary.approve(late, status=409)["error"] == "over_quota"
+    assert vocabulary.show(late)["status"] == "open"
+    vocabulary.retract(b"cc")
+    assert vocabulary.download(vocabulary.approve(late)["number"]) == as_csv(kept + [dd])
 
     # It's full again, but can swap merges. Room is judged after dependents, and before inputs.
-    assert propose(vocabulary, [bb, cc], 409, retract=[b"dd"])["error"] == "over_quota"
-    assert propose(vocabulary, [(b"xy", b"z")], 409, retract=[b"dd"])["error"] == "over_quota"
-    assert propose(vocabulary, [bb, cc], 409, retract=[b"aa"])["error"] == "has_dependents"
-    swap = propose(vocabulary, [bb], retract=[b"dd"])
-    assert download(vocabulary, approve(vocabulary, swap)["number"]) == as_csv(kept + [bb])
+    assert vocabulary.propose([bb, cc], retract=[b"dd"], status=409)["error"] == "over_quota"
+    assert vocabulary.propose([(b"xy", b"z")], retract=[b"dd"], status=409)["error"] == "over_quota"
+    assert vocabulary.propose([bb, cc], retract=[b"aa"], status=409)["error"] == "has_dependents"
+    swap = vocabulary.propose([bb], retract=[b"dd"])
+    assert vocabulary.download(vocabulary.approve(swap)["number"]) == as_csv(kept + [bb])
 
     # A swap that needs the two spare bytes is refused while another merge has them.
     last = b"".join(kept[-1])
-    retract(vocabulary, b"bb")
-    swap = propose(vocabulary, [kept[-1], cc], retract=[last])
-    approve(vocabulary, propose(vocabulary, [dd]))
-    assert approve(vocabulary, swap, 409)["error"] == "over_quota"
-    retract(vocabulary, last)
-    assert approve(vocabulary, swap, 409)["error"] == "stale"
+    vocabulary.retract(b"bb")
+    swap = vocabulary.propose([kept[-1], cc], retract=[last])
+    vocabulary.approve(vocabulary.propose([dd]))
+    assert vocabulary.approve(swap, status=409)["error"] == "over_quota"
+    vocabulary.retract(last)
+    assert vocabulary.approve(swap, status=409)["error"] == "stale"
 
     # These rounds come to more than 8 MiB together.
     table = [(b"a" * 2**power,) * 2 for power in range(9)] + [(b"a" * 512, bytes([byte])) for byte in range(256)]
     assert size_of(table) == 132_350
-    vocabulary = new_vocabulary("rounds")
+    vocabulary = team.new_vocabulary("rounds")
     for _ in range(70):
-        approve(vocabulary, propose(vocabulary, table))
-        retract(vocabulary, b"aa", with_dependents=True)
+        vocabulary.approve(vocabulary.propose(table))
+        vocabulary.retract(b"aa", with_dependents=True)
 
-    assert download(vocabulary, 139) == download(vocabulary, 1) == as_csv(table)
-    assert download(vocabulary, 140) == as_csv([])
-    page = call(me, vocabulary + "/history")
-    history = page["items"]
-    while page.get("next"):
-        page = call(me, f"{vocabulary}/history?after={page['next']}")
-        history += page["items"]
+    assert vocabulary.download(139) == vocabulary.download(1) == as_csv(table)
+    assert vocabulary.download(140) == as_csv([])
+    history = vocabulary.history()
     assert [item["position"] for item in history] == list(range(18_550))
     assert all(item["added_by"] == item["retracted_by"] == "ann" for item in history)

@@ -1,24 +1,12 @@
 #!/usr/bin/env python3
 """Trickles proposals of real sizes into the built server, while their team goes on working."""
-import contextlib
-import http.client
 import json
-import os
 import threading
 import time
 from concurrent.futures import ThreadPoolExecutor
 
-from real_size import as_json, call, publish, server, tree
-
-PASSWORD = "a long password"
-
-
-def send(token, method, path, body=None, size=0):
-    """Returns the reply's status and its body."""
-    with contextlib.closing(http.client.HTTPConnection("127.0.0.1", int(os.environ["PORT"]))) as connection:
-        connection.request(method, path, body, {"authorization": f"Bearer {token}", "content-length": size})
-        reply = connection.getresponse()
-        return reply.status, json.loads(reply.read() or "null")
+from helpers.api import new_team, server, sign_up
+from helpers.tables import as_json, tree
 
 
 def while_uploading(senders, vocabulary, merge_count, meanwhile):
@@ -32,7 +20,7 @@ def while_uploading(senders, vocabulary, merge_count, meanwhile):
             is_done.wait(0.1)
 
     with ThreadPoolExecutor() as pool:
-        uploads = [pool.submit(send, each, "POST", vocabulary + "/proposals", pieces(), len(body)) for each in senders]
+        uploads = [pool.submit(each.send, "POST", vocabulary.path + "/proposals", pieces(), len(body)) for each in senders]
         time.sleep(1)
         try:
             meanwhile()
@@ -42,51 +30,50 @@ def while_uploading(senders, vocabulary, merge_count, meanwhile):
     return [upload.result() for upload in uploads]
 
 
-def new_vocabulary(name):
-    call(ann, team + "/vocabularies", {"name": name}, 201)
-    return f"{team}/vocabularies/{name}"
+def check_review(team, senders):
+    english = team.new_vocabulary("english")
+    first = english.propose([(b"t", b"h")])
+    replies = while_uploading(senders, english, 50_000, lambda: english.reject(first))
+    assert sorted((status, body["number"]) for status, body in replies) == [(201, 2), (201, 3)]
 
 
-def review():
-    assert send(ann, "POST", english + "/proposals/1/reject", b"{}", 2)[0] == 204
+def check_rename(team, bob):
+    german = team.new_vocabulary("german")
+
+    def rename():
+        german.rename("de")
+        refusal = team.owner.post(team.path + "/vocabularies", {"name": "german"}, 409)
+        assert refusal["error"] == "name_taken" and refusal["message"].endswith(" de")
+
+    assert while_uploading([bob], german, 5_000, rename) == [(201, {"number": 1, "status": "open"})]
+    assert [each["proposed_by"] for each in team.vocabulary("de").get("/proposals")["items"]] == ["bob"]
 
 
-def dismiss_bob():
-    assert send(ann, "DELETE", f"{team}/keys/{key['id']}")[0] == 204
-    assert send(ann, "DELETE", team + "/members/bob")[0] == 204
-    call(key["key"], french + "/versions/1/merges.csv", status=401)
+def check_dismissal(team, bob):
+    french = team.new_vocabulary("french")
+    french.publish([(b"t", b"h")])
+    job, key_path = team.new_key()
+
+    def dismiss():
+        team.owner.delete(key_path)
+        team.owner.delete(team.path + "/members/bob")
+        french.used_by(job).download(1, status=401)
+
+    assert [status for status, _ in while_uploading([bob, bob], french, 100_000, dismiss)] == [404, 404]
+    assert french.get("/proposals?status=open")["items"] == []
 
 
-def rename_german():
-    call(ann, german + "/rename", {"name": "de"})
-    refusal = call(ann, team + "/vocabularies", {"name": "german"}, 409)
-    assert refusal["error"] == "name_taken" and refusal["message"].endswith(" de")
+def check_largest_body(team):
+    path = team.new_vocabulary("dutch").path + "/proposals"
+    largest = b'{"merges":[{"left":"6f","right":"6e"}]}'.ljust(16 << 20)
+    for body, status in [(largest, 201), (largest + b" ", 413)]:
+        assert team.owner.send("POST", path, body)[0] == status
 
 
 with server():
-    ann, bob, cyd = (
-        call(None, "/accounts", {"name": name, "password": PASSWORD})["token"] for name in ["ann", "bob", "cyd"]
-    )
-    team = "/teams/" + call(ann, "/teams", {"name": "lab"}, 201)["id"]
-    key = call(ann, team + "/keys", {"label": "job", "password": PASSWORD}, 201)
-    role = b'{"role":"researcher"}'
-    for name in ["bob", "cyd"]:
-        assert send(ann, "PUT", f"{team}/members/{name}", role, len(role))[0] == 204
-
-    english = new_vocabulary("english")
-    call(ann, english + "/proposals", {"merges": as_json([(b"t", b"h")])}, 201)
-    replies = while_uploading([bob, cyd], english, 50_000, review)
-    assert sorted((status, body["number"]) for status, body in replies) == [(201, 2), (201, 3)]
-
-    german = new_vocabulary("german")
-    assert while_uploading([bob], german, 5_000, rename_german) == [(201, {"number": 1, "status": "open"})]
-    assert [each["proposed_by"] for each in call(ann, team + "/vocabularies/de/proposals")["items"]] == ["bob"]
-
-    french = new_vocabulary("french")
-    publish(ann, french, [(b"t", b"h")])
-    assert [status for status, _ in while_uploading([bob, bob], french, 100_000, dismiss_bob)] == [404, 404]
-    assert call(ann, french + "/proposals?status=open")["items"] == []
-
-    largest = b'{"merges":[{"left":"6f","right":"6e"}]}'.ljust(16 << 20)
-    for body, status in [(largest, 201), (largest + b" ", 413)]:
-        assert send(ann, "POST", french + "/proposals", body, len(body))[0] == status
+    lab = new_team(sign_up("ann"))
+    bob, cyd = lab.new_researcher("bob"), lab.new_researcher("cyd")
+    check_review(lab, [bob, cyd])
+    check_rename(lab, bob)
+    check_dismissal(lab, bob)
+    check_largest_body(lab)
