@@ -1,7 +1,7 @@
 #!/usr/bin/env python3
 """Times searches of a large version's history, in an empty database and among 4,800,000 merges.
 
-It needs the same settings as largest.py, and takes about seven minutes.
+It needs the settings that test/helpers/__init__.py lists, and takes about seven minutes.
 """
 import pathlib
 import sys
@@ -9,26 +9,21 @@ import time
 from concurrent.futures import ThreadPoolExecutor
 
 sys.path.insert(0, str(pathlib.Path(__file__).parent.parent / "test"))
-from history_search import listed, retract_tree
-from many_versions import new_vocabulary
-from real_size import call, publish, server, tree
+from helpers.api import new_team, server, sign_up
+from helpers.tables import tree
 
 # Postgres has usually gathered its statistics by then.
 PAUSE = 75
 
 
-def sign_up(name):
-    return call(None, "/accounts", {"name": name, "password": "a long password"})["token"]
-
-
 def fill_another_team(number):
     other = sign_up(f"other{number}")
-    publish(other, new_vocabulary(other, "english"), tree(300_000, stem_size=2))
+    new_team(other).new_vocabulary("english").publish(tree(300_000, stem_size=2))
 
 
 def timed(vocabulary, query):
     started = time.monotonic()
-    items = listed(me, vocabulary, query)
+    items = vocabulary.history(query)
     seconds = time.monotonic() - started
     print(f"Listing {len(items)} items for ?{query} took {seconds:.2f} s.")
     return [item["position"] for item in items], seconds
@@ -45,19 +40,19 @@ def check_searches(vocabulary, count):
         assert found == expected and seconds < 0.2
 
 
-def go_through(count):
-    vocabulary = new_vocabulary(me, "mine")
-    publish(me, vocabulary, [(b"q", b"q")])
-    publish(me, vocabulary, tree(count, stem_size=2))
+def go_through(owner, count):
+    vocabulary = new_team(owner).new_vocabulary("mine")
+    vocabulary.publish([(b"q", b"q")])
+    vocabulary.publish(tree(count, stem_size=2))
     time.sleep(PAUSE)
-    retract_tree(me, vocabulary)
+    vocabulary.retract(b"aa", with_dependents=True)
     check_searches(vocabulary, count)
     time.sleep(PAUSE)
     check_searches(vocabulary, count)
 
 
 with server(), ThreadPoolExecutor(4) as pool:
-    me = sign_up("ann")
-    go_through(50_000)
+    owner = sign_up("ann")
+    go_through(owner, 50_000)
     list(pool.map(fill_another_team, range(16)))
-    go_through(299_000)
+    go_through(owner, 299_000)

@@ -1,13 +1,15 @@
 #!/usr/bin/env python3
 """Fills vocabularies to their quotas, which takes minutes.
 
-PROGRAM names the built server, DATABASE_URL an empty database, and PORT and URL where it listens.
+It needs the settings that test/helpers/__init__.py lists.
 """
 import pathlib
 import sys
 
 sys.path.insert(0, str(pathlib.Path(__file__).parent.parent / "test"))
-from real_size import call, go_through, publish, server, tree
+from helpers.api import server
+from helpers.tables import tree
+from helpers.workloads import publish_and_retract
 
 with server():
     for name, merges, batch_size in [
@@ -16,10 +18,9 @@ with server():
         ("longest_tokens", tree(8_702, stem_size=1_022), 5_000),
     ]:
         print(name)
-        me, vocabulary = go_through(name, merges, batch_size)
+        vocabulary = publish_and_retract(name, merges, batch_size)
 
         # All of them have been retracted, so they fit again, and then it's full.
-        publish(me, vocabulary, merges, batch_size)
-        more = [{"left": "62", "right": f"{byte:02x}"} for byte in range(256)]
-        more += [{"left": "6262", "right": f"{byte:02x}"} for byte in range(256)]
-        assert call(me, vocabulary + "/proposals", {"merges": more}, 409)["error"] == "over_quota"
+        vocabulary.publish(merges, batch_size)
+        more = [(left, bytes([byte])) for left in [b"b", b"bb"] for byte in range(256)]
+        assert vocabulary.propose(more, status=409)["error"] == "over_quota"

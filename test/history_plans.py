@@ -7,9 +7,9 @@ over the history five times.
 """
 import random
 
-from history_search import listed
-from many_versions import new_vocabulary, rows_read, sql
-from real_size import as_json, call, publish, server, tree
+from helpers.api import new_team, server, sign_up
+from helpers.postgres import rows_read, sql
+from helpers.tables import tree
 
 rng = random.Random(26)
 
@@ -21,16 +21,15 @@ def draw_history(vocabulary, analyze_after):
     for letter, size in zip(b"bcdef", rng.sample(sizes, len(sizes))):
         merges = [(bytes([letter]) + a[1:], b) for a, b in tree(size, stem_size=2)]
         leaves += merges[size // 2 :]
-        if publish(me, vocabulary, merges) == analyze_after:
+        if vocabulary.publish(merges) == analyze_after:
             sql("analyze")
 
     # What one version retracts is scattered over what the others added.
     rng.shuffle(leaves)
     for size in rng.sample([2, 1_500, 5_000], 3):
         gone, leaves = leaves[:size], leaves[size:]
-        body = {"retract": [(a + b).hex() for a, b in gone], "merges": as_json([(b"z", bytes([size % 256]))])}
-        number = call(me, vocabulary + "/proposals", body, 201)["number"]
-        if call(me, f"{vocabulary}/proposals/{number}/approve", {}, 201)["number"] == analyze_after:
+        proposal = vocabulary.propose([(b"z", bytes([size % 256]))], retract=[a + b for a, b in gone])
+        if vocabulary.approve(proposal)["number"] == analyze_after:
             sql("analyze")
 
 
@@ -41,7 +40,7 @@ def work_so_far():
 
 def check_searches(vocabulary, analyzed_after):
     with server():
-        whole = listed(me, vocabulary, "")
+        whole = vocabulary.history()
 
     searches = [{}] + [{"added_in": number} for number in range(1, 6)]
     searches += [{"retracted_in": number} for number in range(5, 10)]
@@ -51,7 +50,7 @@ def check_searches(vocabulary, analyzed_after):
         query = "&".join(f"{name}={value}" for name, value in {**search, "limit": limit}.items())
         before = work_so_far()
         with server():
-            items = listed(me, vocabulary, query)
+            items = vocabulary.history(query)
         read, lookups = (now - then for now, then in zip(work_so_far(), before))
 
         assert items == [item for item in whole if all(item.get(name) == search[name] for name in search)]
@@ -65,11 +64,11 @@ def check_searches(vocabulary, analyzed_after):
 
 with server():
     sql("alter table merge set (autovacuum_enabled = false)")
-    me = call(None, "/accounts", {"name": "ann", "password": "a long password"})["token"]
+    ann = sign_up("ann")
 
 # Each is in a team of its own, and has the earlier ones beside it. The first has no statistics.
 for number in [None, 5, 2, 8]:
     with server():
-        vocabulary = new_vocabulary(me, f"analyzed-after-{number}".lower())
+        vocabulary = new_team(ann).new_vocabulary(f"analyzed-after-{number}".lower())
         draw_history(vocabulary, analyze_after=number)
     check_searches(vocabulary, analyzed_after=number)

@@ -3,44 +3,29 @@
 
 It counts the rows that Postgres reads, since times depend on the machine.
 """
-from many_versions import new_vocabulary, rows_read, sql
-from real_size import call, publish, server, tree
+from helpers.api import new_team, server, sign_up
+from helpers.postgres import rows_read, sql
+from helpers.tables import tree
 
 
-def listed(me, vocabulary, query):
-    """Returns the items of all the pages."""
-    page = call(me, f"{vocabulary}/history?{query}")
-    items = page["items"]
-    while page.get("next"):
-        page = call(me, f"{vocabulary}/history?{query}&after={page['next']}")
-        items += page["items"]
-    return items
-
-
-def retract_tree(me, vocabulary):
-    call(me, vocabulary + "/retractions", {"token": b"aa".hex(), "with_dependents": True}, 201)
-
-
-def counted(query):
+def counted(vocabulary, query):
     """Returns the items of all the pages, and how many rows were read for them."""
     before = rows_read("merge") + rows_read("version")
     with server():
-        items = listed(me, vocabulary, query)
+        items = vocabulary.history(query)
     return items, rows_read("merge") + rows_read("version") - before
 
 
-if __name__ == "__main__":
-    with server():
-        sql("alter table merge set (autovacuum_enabled = false)")
-        me = call(None, "/accounts", {"name": "ann", "password": "a long password"})["token"]
-        vocabulary = new_vocabulary(me, "mine")
-        publish(me, vocabulary, [(b"q", b"q")])
-        publish(me, vocabulary, tree(50_000, stem_size=2))
-        sql("analyze")
-        retract_tree(me, vocabulary)
+with server():
+    sql("alter table merge set (autovacuum_enabled = false)")
+    vocabulary = new_team(sign_up("ann")).new_vocabulary("mine")
+    vocabulary.publish([(b"q", b"q")])
+    vocabulary.publish(tree(50_000, stem_size=2))
+    sql("analyze")
+    vocabulary.retract(b"aa", with_dependents=True)
 
-    whole, whole_cost = counted("")
-    for query in ["added_in=2", "retracted_in=3", "added_in=2&retracted_in=3"]:
-        items, cost = counted(query)
-        assert items == whole[1:] and [item["position"] for item in items] == list(range(1, 50_001))
-        assert cost <= 3 * whole_cost, f"{query} read {cost} rows, and the whole history {whole_cost}"
+whole, whole_cost = counted(vocabulary, "")
+for query in ["added_in=2", "retracted_in=3", "added_in=2&retracted_in=3"]:
+    items, cost = counted(vocabulary, query)
+    assert items == whole[1:] and [item["position"] for item in items] == list(range(1, 50_001))
+    assert cost <= 3 * whole_cost, f"{query} read {cost} rows, and the whole history {whole_cost}"

@@ -4,8 +4,10 @@
 It counts the rows that Postgres reads, since times depend on the machine. slow/long_past.py times
 the same requests after a far longer past.
 """
-from many_versions import new_vocabulary, rows_read, sql
-from real_size import as_csv, as_json, call, prune, publish, server, tree
+from helpers.api import new_team, server, sign_up
+from helpers.postgres import rows_read, sql
+from helpers.tables import as_csv, tree
+from helpers.workloads import prune
 
 PAST = 20_000
 table = tree(20, stem_size=2)
@@ -17,17 +19,17 @@ def use(vocabulary):
     with server():
         # Postgres may change its plan for a statement after the fifth use.
         for _ in range(10):
-            added_in = publish(me, vocabulary, table)
-            call(me, vocabulary + "/proposals", {"merges": as_json(table)}, 409)
-            call(me, vocabulary + "/retractions", {"token": b"aa".hex()}, 409)
-            call(me, vocabulary + "/retractions", {"token": b"aa".hex(), "with_dependents": True}, 201)
-            assert call(me, f"{vocabulary}/versions/{added_in}/merges.csv") == as_csv(table)
-            assert call(me, f"{vocabulary}/versions/{added_in + 1}/merges.csv") == as_csv([])
+            added_in = vocabulary.publish(table)
+            vocabulary.propose(table, status=409)
+            vocabulary.retract(b"aa", status=409)
+            vocabulary.retract(b"aa", with_dependents=True)
+            assert vocabulary.download(added_in) == as_csv(table)
+            assert vocabulary.download(added_in + 1) == as_csv([])
 
-        publish(me, vocabulary, table)
+        vocabulary.publish(table)
         for _ in range(10):
-            prune(me, vocabulary, table, table, table)
-        prune(me, vocabulary, table, table, [])
+            prune(vocabulary, table, table, table)
+        prune(vocabulary, table, table, [])
     return rows_read("merge") - before
 
 
@@ -36,12 +38,12 @@ def expect_past_unread(vocabulary, when):
     assert 0 < read < PAST, f"read {read} rows of the table of merges, {when}"
 
 
-def with_a_past(name):
+def with_a_past(owner, name):
     with server():
-        vocabulary = new_vocabulary(me, name)
+        vocabulary = new_team(owner).new_vocabulary(name)
         for _ in range(4):
-            publish(me, vocabulary, tree(PAST // 4, stem_size=2))
-            call(me, vocabulary + "/retractions", {"token": b"aa".hex(), "with_dependents": True}, 201)
+            vocabulary.publish(tree(PAST // 4, stem_size=2))
+            vocabulary.retract(b"aa", with_dependents=True)
     return vocabulary
 
 
@@ -51,13 +53,13 @@ with server():
     # Statistics list up to 100 teams and names. With more than that, Postgres expects a vocabulary
     # that isn't listed to have one row. With fewer it expects none, and may take any index.
     for name in ["ann", "bo"]:
-        me = call(None, "/accounts", {"name": name, "password": "a long password"})["token"]
+        owner = sign_up(name)
         for number in range(60):
-            publish(me, new_vocabulary(me, f"{name}{number}"), table)
+            new_team(owner).new_vocabulary(f"{name}{number}").publish(table)
 
 # Its plans also depend on what it knows of the table.
-english = with_a_past("english")
+english = with_a_past(owner, "english")
 expect_past_unread(english, "with no statistics")
 sql("analyze")
 expect_past_unread(english, "with fresh statistics")
-expect_past_unread(with_a_past("french"), "with statistics from before the vocabulary was made")
+expect_past_unread(with_a_past(owner, "french"), "with statistics from before the vocabulary was made")

@@ -3,8 +3,9 @@
 
 It counts rows, since times depend on the machine. slow/largest_rename.py times one.
 """
-from many_versions import new_vocabulary, rows_read, sql
-from real_size import as_csv, call, publish, server, tree
+from helpers.api import new_team, server, sign_up
+from helpers.postgres import rows_read, sql
+from helpers.tables import as_csv, tree
 
 
 def merges_touched():
@@ -14,15 +15,15 @@ def merges_touched():
 
 table = tree(5_000, stem_size=4)
 with server():
-    me = call(None, "/accounts", {"name": "ann", "password": "a long password"})["token"]
-    big = new_vocabulary(me, "big")
-    publish(me, big, table)
+    team = new_team(sign_up("ann"))
+    big = team.new_vocabulary("big")
+    big.publish(table)
 
 before = merges_touched()
 with server():
-    assert call(me, big + "/rename", {"name": "large"}) == {"name": "large", "latest_version": 1}
+    assert big.rename("large") == {"name": "large", "latest_version": 1}
 assert merges_touched() == before > 0
 
 with server():
-    for vocabulary in [big, big.removesuffix("big") + "large"]:
-        assert call(me, vocabulary + "/versions/1/merges.csv") == as_csv(table)
+    for vocabulary in [big, team.vocabulary("large")]:
+        assert vocabulary.download(1) == as_csv(table)

@@ -95,6 +95,11 @@ class Team:
         return Vocabulary(self.owner, f"{self.path}/vocabularies/{name}")
 
 
+def without_defaults(**fields):
+    """Leaves out what's empty or false, so that the server's own defaults are tested."""
+    return {name: value for name, value in fields.items() if value}
+
+
 @dataclass
 class Vocabulary:
     """A vocabulary's routes, as `client` calls them."""
@@ -113,7 +118,7 @@ class Vocabulary:
 
     def propose(self, merges, retract=(), with_dependents=False, status=201):
         tokens = [token.hex() for token in retract]
-        body = {"merges": as_json(merges), "retract": tokens, "with_dependents": with_dependents}
+        body = without_defaults(merges=as_json(merges), retract=tokens, with_dependents=with_dependents)
         return self.client.post(self.path + "/proposals", body, status)
 
     def show(self, proposal):
@@ -135,7 +140,7 @@ class Vocabulary:
         return version["number"]
 
     def retract(self, token, with_dependents=False, status=201):
-        body = {"token": token.hex(), "with_dependents": with_dependents}
+        body = without_defaults(token=token.hex(), with_dependents=with_dependents)
         return self.client.post(self.path + "/retractions", body, status)
 
     def download(self, number, status=200):
