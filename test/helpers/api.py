@@ -33,12 +33,18 @@ class Client:
     """`token` is a person's session, or a script's key."""
 
     token: str = None
+    idempotency_key: str = None
+
+    def with_idempotency_key(self, key):
+        return Client(self.token, key)
 
     def send(self, method, path, content=b"", size=None):
         """Returns the reply's status and its body. Give a `size` if the content comes in pieces."""
         headers = {"content-type": "application/json", "content-length": size or len(content)}
         if self.token:
             headers["authorization"] = f"Bearer {self.token}"
+        if self.idempotency_key:
+            headers["idempotency-key"] = self.idempotency_key
 
         started = time.monotonic()
         with contextlib.closing(http.client.HTTPConnection(urlsplit(os.environ["URL"]).netloc)) as connection:
