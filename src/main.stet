@@ -17,6 +17,7 @@ import ./retractions
 import ./script_keys
 import ./teams
 import ./turns
+import ./uploads
 import ./versions
 import ./vocabularies
 
@@ -50,7 +51,7 @@ fn serve(writes_per_team: Int) {
   host = settings.host("HOST") else "127.0.0.1"
   port = settings.port("PORT") else 8080
   http_config = http.Config { max_body: 65_536, time_limit, queue_timeout: 30s }
-  in_turn = turns.InTurn { max_body: http_config.max_body }
+  in_turn = turns.InTurn { max_body: http_config.max_body, upload_route: uploads.route }
 
   // Check the settings first, since a migration can't be undone.
   http_config.validate(host)

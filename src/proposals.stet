@@ -15,14 +15,12 @@ import ./pruning { has_gone_stale }
 import ./publishing { Credit, Published, is_within_quotas }
 import ./retraction_replies { HasDependents, Outcome, ShownMerge, no_such_merge }
 import ./tokens { Token }
+import ./uploads
 import ./vocabularies { Name, Note, VocabularyId }
-import ./turns
 
 pub fn add_routes(edit router: http.Router<Text>) {
-  // One proposal may bring a whole tokenizer.
-  router.with(http.Options { max_body: 16 << 20, body_timeout: 2m }, group => {
-    turns.change_after_upload(edit group, "POST /teams/:team/vocabularies/:name/proposals", propose)
-  })
+  // One proposal may bring a whole tokenizer, so its POST is the route in src/uploads.stet.
+  uploads.add_route(edit router, propose)
 
   router.query("GET /teams/:team/vocabularies/:name/proposals", list_proposals)
   router.query("GET /teams/:team/vocabularies/:name/proposals/:number", show_proposal)
