@@ -9,10 +9,10 @@ import server/owned
 import server/row
 import server/verbs { Verbs }
 import ./access { InTeam, Reader, Researcher }
-import ./ledger { Ledger, Refusal }
-import ./merges { Fault, LostMerge, Merge, all_but, is_sound }
-import ./pruning { has_gone_stale }
-import ./publishing { Credit, Published, is_within_quotas }
+import ./ledger { Refusal }
+import ./merges { LostMerge, Merge }
+import ./proposal_rules
+import ./publishing { Credit, Published }
 import ./retraction_replies { HasDependents, Outcome, ShownMerge, no_such_merge }
 import ./tokens { Token }
 import ./uploads
@@ -46,17 +46,7 @@ data NewProposal is Json {
 data Proposed is Json, Row { number: Int, status: Status }
 
 fn propose(researcher: Researcher, edit tx: Tx, name: Name, new: NewProposal) -> Outcome<Proposed> {
-  if new.merges.is_empty() and new.retract.is_empty() {
-    fail error.with_field(error.bad_request("can't be empty, unless retract has a token"), "merges")
-  }
-
-  if new.merges.find_where(merge => merge.token().bytes.size > tokens.max_bytes) is some(at) {
-    fail error.with_field(
-      error.bad_request("makes a token of over 1024 bytes", code: "token_too_long"),
-      "merges[{at}]",
-    )
-  }
-
+  new.require_well_formed()
   id = vocabularies.find(edit tx, researcher, name).id
   ledger = publishing.load(edit tx, researcher, id)
   retracts = ledger.plan_retraction(new.retract, new.with_dependents) catch Refusal(refusal) {
@@ -66,22 +56,44 @@ fn propose(researcher: Researcher, edit tx: Tx, name: Name, new: NewProposal) ->
     }
   }
 
-  // This is checked again at approval, since other versions may be published before then.
-  retracted = retracts.map(each => each.merge)
-  publishing.require_room(ledger, retracted, new.merges)
-  if ledger.fault_with(retracted, new.merges) is some(fault) {
-    fail error_for(fault, ledger.merge_count() - retracted.size, new.merges)
+  proposal_rules.require_fit(ledger, retracts.map(each => each.merge), new.merges)
+  require_place_among_open(edit tx, researcher, id)
+
+  based_on: Int? = if retracts.is_empty() { none } else { ledger.latest }
+  :created(save(edit tx, researcher, id, new, retracts, based_on))
+}
+
+fn NewProposal.require_well_formed(self) {
+  if @merges.is_empty() and @retract.is_empty() {
+    fail error.with_field(error.bad_request("can't be empty, unless retract has a token"), "merges")
   }
 
-  earlier = access.proposals(researcher).where("vocabulary = {id}")
-  open_count =
-    row.required(tx.one<Int>("select count(*) from {earlier} where status = {Status.open}"))
-  if open_count >= max_open {
+  if @merges.find_where(merge => merge.token().bytes.size > tokens.max_bytes) is some(at) {
+    fail error.with_field(
+      error.bad_request("makes a token of over 1024 bytes", code: "token_too_long"),
+      "merges[{at}]",
+    )
+  }
+}
+
+fn require_place_among_open(edit tx: Tx, researcher: Researcher, id: VocabularyId) {
+  open = access.proposals(researcher).where("vocabulary = {id} and status = {Status.open}")
+  if row.required(tx.one<Int>("select count(*) from {open}")) >= max_open {
     fail error.conflict("too many proposals are open", code: "over_quota")
   }
+}
 
+// Saves an open proposal, under its vocabulary's next number.
+fn save(
+  edit tx: Tx,
+  researcher: Researcher,
+  id: VocabularyId,
+  new: NewProposal,
+  take retracts: List<LostMerge>,
+  based_on: Int?,
+) -> Proposed {
+  earlier = access.proposals(researcher).where("vocabulary = {id}")
   number = row.required(tx.one<Int>("select coalesce(max(number), 0) + 1 from {earlier}"))
-  based_on: Int? = if retracts.is_empty() { none } else { ledger.latest }
   tx.execute("""
     insert into {access.writable_proposals(researcher)}
       (vocabulary, number, merges, merge_count, retracts, retract_count, based_on, note,
@@ -90,7 +102,7 @@ fn propose(researcher: Researcher, edit tx: Tx, name: Name, new: NewProposal) ->
       {json.AsText(retracts)}, {retracts.size}, {based_on}, {new.note},
       {researcher.caller.id}, {Status.open})
     """)
-  :created(Proposed { number, status: :open })
+  Proposed { number, status: :open }
 }
 
 // ## Reading
@@ -207,55 +219,8 @@ fn approve(
   }
 
   Created(publishing.publish(edit tx, researcher, id, credit, ledger => {
-    carry_out(edit ledger, contents.based_on, retracted, contents.merges.value)
+    proposal_rules.carry_out(edit ledger, contents.based_on, retracted, contents.merges.value)
   }))
-}
-
-fn carry_out(edit ledger: Ledger, based_on: Int?, retracted: [Merge], added: [Merge]) {
-  spec was = (old ledger).current()
-  spec wanted = all_but(was, retracted) + added
-  claim succeeds
-    == (not has_gone_stale(old ledger, based_on, retracted)
-      and is_within_quotas(wanted)
-      and is_sound(wanted))
-  claim if succeeds {
-    ledger.latest == (old ledger).latest + 1 and ledger.current() == wanted
-  }
-
-  claim if fails { identical(ledger, old ledger) }
-
-  // Each merge that the reviewer saw was there to take out, and none that stays needs the new ones.
-  // So remaking a token never changes what an older merge is built from.
-  claim if succeeds {
-    (every merge in retracted { was.has(merge) }) and is_sound(all_but(was, retracted))
-  }
-
-  if pruning.is_stale(ledger, based_on, retracted) {
-    fail error.conflict(
-      "a merge that it retracts has since been retracted or built on",
-      code: "stale",
-    )
-  }
-
-  publishing.require_room(ledger, retracted, added)
-  ledger.replace(retracted, added) catch Fault(fault) {
-    fail error_for(fault, ledger.merge_count() - retracted.size, added)
-  }
-}
-
-// The error's field says which of the proposal's merges is at fault.
-fn error_for(fault: Fault, first_new_rank: Int, added: [Merge]) -> error.Error {
-  at = fault.rank - first_new_rank
-  match fault.problem {
-    :duplicate_token => error.with_field(
-      error.conflict("makes a token that a lower rank makes", code: "duplicate_token"),
-      "merges[{at}]",
-    )
-    :unknown_input => error.with_field(
-      error.conflict("isn't a base byte, and no lower rank makes it", code: "unknown_input"),
-      "merges[{at}].{if added[at].left == fault.token { "left" } else { "right" }}",
-    )
-  }
 }
 
 fn reject(researcher: Researcher, edit tx: Tx, name: Name, number: Int, review: Review) {

@@ -8,6 +8,7 @@ import server/db { Tx }
 import ./access { InTeam, Researcher }
 import ./ledger { Entry, Ledger, is_in_force, table_of }
 import ./merges { Merge, all_but, bytes_made_by, is_sound }
+import ./quotas { is_within_quotas }
 import ./vocabularies { VocabularyId }
 
 // ## The rows of a ledger
@@ -194,25 +195,6 @@ fn select_stored(edit tx: Tx, researcher: Researcher, id: VocabularyId) -> Store
 // change has the team locked.
 pub fn load(edit tx: Tx, researcher: Researcher, id: VocabularyId) -> Ledger {
   select_stored(edit tx, researcher, id).ledger() else fail damaged()
-}
-
-// ## Quotas
-// They apply to one version, so retracted merges don't count.
-
-const max_merges = 300_000
-const max_token_bytes = 8 << 20
-
-pub spec fn is_within_quotas(table: [Merge]) -> Bool {
-  table.size <= 300_000 and table.sum(merge => bytes_made_by(merge).size) <= 8 << 20
-}
-
-pub fn require_room(ledger: Ledger, retracted: [Merge], added: [Merge]) {
-  claim succeeds == is_within_quotas(all_but(ledger.current(), retracted) + added)
-
-  table = ledger.table_after(retracted, added)
-  if table.size > max_merges or table.sum(merge => merge.token().bytes.size) > max_token_bytes {
-    fail error.conflict("the vocabulary has no room for those merges", code: "over_quota")
-  }
 }
 
 // ## Publishing
