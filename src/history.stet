@@ -7,8 +7,8 @@ import server/http
 import server/owned
 import server/verbs { Verbs }
 import ./access { Merges, Reader }
+import ./bookkeeping { Placed }
 import ./ledger { Entry }
-import ./publishing { Placed }
 import ./tokens { Token }
 import ./versions
 import ./vocabularies { Name, VocabularyId }

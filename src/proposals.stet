@@ -9,10 +9,11 @@ import server/owned
 import server/row
 import server/verbs { Verbs }
 import ./access { InTeam, Reader, Researcher }
+import ./bookkeeping { Published }
 import ./ledger { Refusal }
 import ./merges { LostMerge, Merge }
 import ./proposal_rules
-import ./publishing { Credit, Published }
+import ./publishing { Credit }
 import ./retraction_replies { HasDependents, Outcome, ShownMerge, no_such_merge }
 import ./tokens { Token }
 import ./uploads

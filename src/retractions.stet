@@ -5,8 +5,9 @@ import server/db { Tx }
 import server/http
 import server/verbs { Verbs }
 import ./access { Researcher }
+import ./bookkeeping { Published }
 import ./ledger { Refusal }
-import ./publishing { Credit, Published }
+import ./publishing { Credit }
 import ./retraction_replies { HasDependents, Outcome, no_such_merge }
 import ./tokens { Token }
 import ./vocabularies { Name, Note }

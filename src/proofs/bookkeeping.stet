@@ -1,4 +1,4 @@
-part of publishing
+part of bookkeeping
 
 // `rows` are the loaded rows after a change, and `writes` are those of them that it touched. Saving
 // those does to all of the vocabulary's rows what the change did to the loaded ones.
