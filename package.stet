@@ -8,6 +8,7 @@ limits src/main.stet
   // One file says which rows a statement can reach.
   only src/access may use server/tables, members_sql.member_names, api_keys_sql.tenant_key_rights
   only src/publishing may use src/access.writable_merges, src/access.writable_versions
+  only src/publishing may use src/vocabularies.set_latest_version
   only src/turns may use src/access.is_member
   only src/uploads may use src/turns.in_turn
   only src/script_keys may use src/access.key_holder

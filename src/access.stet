@@ -142,7 +142,7 @@ pub type Vocabularies {}
 Vocabularies is tables.OfTenant {
   name = "vocabulary"
   tenant_column = "team"
-  fixed = ["name"]
+  fixed = ["name"]  // This column is its id (see `VocabularyId`).
 }
 
 pub fn vocabularies<least>(member: InTeam<least>) -> sql.Rows<Vocabularies> {

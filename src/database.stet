@@ -1,4 +1,6 @@
 // The tables. Every statement in the program is checked against them.
+//
+// Despite its name, `vocabulary.name` is an id. src/vocabularies.stet says why.
 import server/api_keys_sql
 import server/db
 import server/db_group

@@ -21,7 +21,7 @@ import ./uploads
 import ./versions
 import ./vocabularies
 
-// A large publication takes minutes, and any of its team's writes may have to wait for it.
+// The largest publication takes under a minute, but a write may have to wait for several.
 const time_limit = 5m
 
 fn add_routes(edit router: http.Router<Text>) {

@@ -105,9 +105,5 @@ fn save(edit tx: Tx, researcher: Researcher, id: VocabularyId, credit: Credit, w
   )
 
   tx.insert(access.writable_versions(researcher), VersionRow { vocabulary: id, published, credit })
-
-  tx.must_change("""
-    update {access.writable_vocabularies(researcher)} set latest_version = {published.number}
-    where name = {id}
-    """)
+  vocabularies.set_latest_version(edit tx, researcher, id, published.number)
 }

@@ -8,7 +8,7 @@ import server/owned
 import server/row
 import server/row_ids
 import server/verbs { Verbs }
-import ./access { InTeam, Owner, Reader, Researcher }
+import ./access { InTeam, Owner, Reader, Researcher, Vocabularies }
 
 pub fn add_routes(edit router: http.Router<Text>) {
   router.change("POST /teams/:team/vocabularies", add_vocabulary)
@@ -39,9 +39,16 @@ pub Vocabulary is Row
 // A vocabulary is never deleted, so a repeated reply may always show its name.
 pub Vocabulary is row_ids.Searchable { skip name }
 
+// ## Ids and names
+// A vocabulary's id is the name that it was made with, so that a rename doesn't have to rewrite its
+// merges. That's why the column `vocabulary.name` holds an id, which needn't be the current name.
+// Each later name is a row of `alias`, and `vocabulary.renamed_to` says which of them it has now.
+
 // What a vocabulary's proposals, versions and merges know it by, within its team.
 pub type VocabularyId = distinct Text
 pub VocabularyId is Row
+
+fn id_from(first_name: Str) -> VocabularyId { VocabularyId(first_name) }
 
 pub data Found is Row { id: VocabularyId, vocabulary: Vocabulary }
 
@@ -52,11 +59,19 @@ fn all<least>(member: InTeam<least>) -> sql.Rows<Found> {
     """
 }
 
-// Returns the vocabulary that has this name now, or had it before a rename.
+// Returns one vocabulary's row, to update. Its `name` column is its id.
+fn row_of(take table: sql.Writable<Vocabularies>, id: VocabularyId) -> sql.Writable<Vocabularies> {
+  table.where("name = {id}")
+}
+
+// Returns the vocabulary that has this name now, or had it before a rename. A name that isn't an
+// alias can only be a first name.
 fn holder_of<least>(edit tx: Tx, member: InTeam<least>, name: Str) -> Found? {
   tx.one<Found>("""
     select * from {all(member)} found
-    where id = coalesce((select vocabulary from {access.aliases(member)} where name = {name}), {name})
+    where id = coalesce(
+      (select vocabulary from {access.aliases(member)} where name = {name}),
+      {id_from(first_name: name)})
     """)
 }
 
@@ -68,6 +83,13 @@ pub fn find<least>(edit tx: Tx, member: InTeam<least>, name: Str) -> Found {
 pub fn latest_version(edit tx: Tx, researcher: Researcher, id: VocabularyId) -> Int {
   row.required(tx.one<Int>("select latest_version from {all(researcher)} found where id = {id}"))
 }
+
+pub fn set_latest_version(edit tx: Tx, researcher: Researcher, id: VocabularyId, number: Int) {
+  vocabulary = row_of(access.writable_vocabularies(researcher), id)
+  tx.must_change("update {vocabulary} set latest_version = {number}")
+}
+
+// ## Handlers
 
 data NewName is Json { name: Name }
 
@@ -86,8 +108,9 @@ fn add_vocabulary(researcher: Researcher, edit tx: Tx, new: NewName) -> Created<
   // The team is locked, so the name stays free until the commit.
   if holder_of(edit tx, researcher, new.name) is some(holder) { fail name_taken(holder) }
 
+  id = id_from(first_name: new.name)
   Created(row.required(tx.execute_one<Vocabulary>("""
-    insert into {access.writable_vocabularies(researcher)} (name) values ({new.name}) returning *
+    insert into {access.writable_vocabularies(researcher)} (name) values ({id}) returning *
     """)))
 }
 
@@ -112,9 +135,8 @@ fn rename(owner: Owner, edit tx: Tx, name: Name, new: NewName) -> Vocabulary {
     insert into {access.writable_aliases(owner)} (name, vocabulary) values ({new.name}, {id})
     on conflict (team, name) do nothing
     """)
-  tx.must_change("""
-    update {access.renamable_vocabularies(owner)} set renamed_to = {new.name} where name = {id}
-    """)
+  renamed = row_of(access.renamable_vocabularies(owner), id)
+  tx.must_change("update {renamed} set renamed_to = {new.name}")
 
   Vocabulary { ..vocabulary, name: new.name }
 }
