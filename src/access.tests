@@ -2,6 +2,7 @@ import server/access_test { Customer }
 import server/request_search
 import server/scenarios { Reply, TestClient, anonymous }
 import ./accounts { sign_up }
+import ./lab { Lab, new_lab }
 import ./main { with_server }
 import ./proposals { approval, new_proposal, new_pruning, publish, try_proposing, try_pruning }
 import ./retractions { retraction }
@@ -117,10 +118,7 @@ test "no reply to anyone outside a team depends on its vocabularies" {
 
 test "no reply to a team's key depends on a proposal that isn't published" {
   with_server(() => {
-    ann = sign_up("ann")
-    team = teams.new_team(ann)
-    vocabulary = new_vocabulary(ann, team)
-    _ = publish(ann, vocabulary, "t+h")
+    Lab { ann, team, vocabulary } = new_lab("t+h")
     script = script_with(new_key(ann, team))
     before = replies_to([script], vocabulary)
 
@@ -133,9 +131,8 @@ test "no reply to a team's key depends on a proposal that isn't published" {
 
 test "a former name doesn't tell a team's key that there's a proposal" {
   with_server(() => {
-    ann = sign_up("ann")
-    team = teams.new_team(ann)
-    (empty, proposed_to) = (new_vocabulary(ann, team, "a"), new_vocabulary(ann, team, "b"))
+    Lab { ann, team, vocabulary: empty } = new_lab(name: "a")
+    proposed_to = new_vocabulary(ann, team, "b")
     _ = new_proposal(ann, proposed_to, "t+h")
     _ = renamed(ann, empty, "c")
     _ = renamed(ann, proposed_to, "d")

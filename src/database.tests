@@ -1,11 +1,10 @@
 import sql
 import server/scenarios
 import server/test_db
-import ./accounts { sign_up }
+import ./lab { Lab, new_lab }
 import ./main { with_server }
-import ./proposals { approval, new_proposal, new_pruning, publish }
+import ./proposals { approval, new_proposal, new_pruning }
 import ./retractions { retraction }
-import ./teams { new_team }
 import ./versions { downloaded }
 import ./vocabularies { new_vocabulary, renamed }
 
@@ -27,9 +26,7 @@ fn breaks(rule: Str, statement: sql.Statement) -> Bool {
 
 test "the database refuses any other writer's change to a published version" {
   with_server(() => {
-    ann = sign_up("ann")
-    vocabulary = new_vocabulary(ann, new_team(ann))
-    _ = publish(ann, vocabulary, "t+h i+n")
+    Lab { ann, vocabulary, .. } = new_lab("t+h i+n")
     _ = retraction(ann, vocabulary, "in")
 
     expect breaks("version_is_final", "update version set note = 'rewritten'")
@@ -64,9 +61,7 @@ test "the database refuses any other writer's change to a published version" {
 
 test "a version can't be swapped for another of its number" {
   with_server(() => {
-    ann = sign_up("ann")
-    vocabulary = new_vocabulary(ann, new_team(ann))
-    _ = publish(ann, vocabulary, "t+h")
+    Lab { ann, vocabulary, .. } = new_lab("t+h")
 
     // No foreign key objects to this, since version 1 is there again at the commit.
     expect breaks(
@@ -92,9 +87,7 @@ fn new_version(number: Int, merge_count: Int, latest: Int) -> sql.Statement {
 
 test "the database only takes the next version, with its true size" {
   with_server(() => {
-    ann = sign_up("ann")
-    vocabulary = new_vocabulary(ann, new_team(ann))
-    _ = publish(ann, vocabulary, "t+h")
+    Lab { ann, vocabulary, .. } = new_lab("t+h")
 
     in_turn = "versions_are_numbered_in_turn"
     expect breaks(in_turn, "update vocabulary set latest_version = 0")
@@ -113,9 +106,7 @@ test "the database only takes the next version, with its true size" {
 
 test "the database has a version for each approved proposal, and for no other" {
   with_server(() => {
-    ann = sign_up("ann")
-    vocabulary = new_vocabulary(ann, new_team(ann))
-    _ = publish(ann, vocabulary, "t+h")
+    Lab { ann, vocabulary, .. } = new_lab("t+h")
     _ = new_proposal(ann, vocabulary, "i+n")
 
     rule = "approval_is_a_version"
@@ -137,9 +128,7 @@ test "the database has a version for each approved proposal, and for no other" {
 
 test "the database refuses an approval that does only a part of its proposal" {
   with_server(() => {
-    ann = sign_up("ann")
-    vocabulary = new_vocabulary(ann, new_team(ann))
-    _ = publish(ann, vocabulary, "t+h")
+    Lab { ann, vocabulary, .. } = new_lab("t+h")
     proposal = new_pruning(ann, vocabulary, "th", "o+n")
 
     // The first is what an older build would save.
@@ -165,10 +154,8 @@ test "the database refuses an approval that does only a part of its proposal" {
 
 test "the database keeps each name for the vocabulary that has had it" {
   with_server(() => {
-    ann = sign_up("ann")
-    team = new_team(ann)
-    (first, _) = (new_vocabulary(ann, team, "a"), new_vocabulary(ann, team, "other"))
-    _ = publish(ann, first, "t+h")
+    Lab { ann, team, vocabulary: first } = new_lab("t+h", name: "a")
+    _ = new_vocabulary(ann, team, "other")
     second = renamed(ann, first, "b")
     third = renamed(ann, second, "c")
 

@@ -1,10 +1,9 @@
 import server/scenarios { TestClient }
-import ./accounts { sign_up }
-import ./lab { Lab, new_lab_with_bob }
+import ./lab { Lab, new_lab, new_lab_with_bob }
 import ./main { with_server }
 import ./proposals { approval, new_proposal, new_pruning, publish }
 import ./retractions { retraction }
-import ./teams { new_member, new_team }
+import ./teams { new_member }
 import ./vocabularies { new_vocabulary }
 
 with scenarios
@@ -19,9 +18,7 @@ fn story(client: TestClient, path: Str) -> List<Text> {
 
 test "the history names who added and who retracted each merge, even after they've left" {
   with_server(() => {
-    ann = sign_up("ann")
-    team = new_team(ann)
-    vocabulary = new_vocabulary(ann, team)
+    Lab { ann, team, vocabulary } = new_lab()
     (bo, cy) =
       (new_member(ann, team, "bo", "researcher"), new_member(ann, team, "cy", "researcher"))
     _ = publish(cy, new_vocabulary(ann, team, "french"), "l+e")
@@ -49,9 +46,8 @@ test "the history names who added and who retracted each merge, even after they'
 
 test "a proposal's retraction names its proposer and its approver, and a direct one has no approver" {
   with_server(() => {
-    ann = sign_up("ann")
-    team = new_team(ann)
-    (vocabulary, bob) = (new_vocabulary(ann, team), new_member(ann, team, "bob", "researcher"))
+    Lab { ann, team, vocabulary } = new_lab()
+    bob = new_member(ann, team, "bob", "researcher")
     _ = publish(bob, vocabulary, "i+n a+n t+h")
     _ = approval(ann, new_pruning(bob, vocabulary, "in", "o+n"))
     _ = retraction(ann, vocabulary, "an")

@@ -1,14 +1,13 @@
 import tasks
 import server/scenarios { Reply, TestClient }
-import ./accounts { racers, sign_up }
-import ./lab { Lab, new_lab_with_bob }
+import ./accounts { racers }
+import ./lab { Lab, new_lab, new_lab_with_bob }
 import ./main { with_racing_server, with_server }
 import ./merges { merges_of, tokens_of }
 import ./retractions { retraction }
 import ./script_keys { new_key, script_with }
-import ./teams { new_member, new_team }
+import ./teams { new_member }
 import ./versions { downloaded }
-import ./vocabularies { new_vocabulary }
 
 with scenarios
 
@@ -34,9 +33,8 @@ pub fn publish(client: TestClient, vocabulary: Str, text: Str) -> Int {
 
 test "a proposal waits for its review, and has only one" {
   with_server(() => {
-    ann = sign_up("ann")
-    team = new_team(ann)
-    (vocabulary, bo) = (new_vocabulary(ann, team), new_member(ann, team, "bo", "researcher"))
+    Lab { ann, team, vocabulary } = new_lab()
+    bo = new_member(ann, team, "bo", "researcher")
     (first, second) = (new_proposal(bo, vocabulary, "t+h"), new_proposal(bo, vocabulary, "i+n"))
     expect ann.get(first).json_at("merges") == `[{"left":"74","right":"68"}]`
 
@@ -57,9 +55,7 @@ test "a proposal waits for its review, and has only one" {
 
 test "a malformed proposal is refused" {
   with_server(() => {
-    ann = sign_up("ann")
-    team = new_team(ann)
-    vocabulary = new_vocabulary(ann, team)
+    Lab { ann, team, vocabulary } = new_lab()
     for merges in ["", `{"left":"","right":"61"}`, `{"left":"th","right":"61"}`, `{"left":"61"}`] {
       expect ann.post("{vocabulary}/proposals", "\{\"merges\":[{merges}]}").status() == 400
     }
@@ -93,8 +89,7 @@ test "a note may have 2,000 characters, and a version gets its proposer's" {
 
 test "only so many proposals may be open" {
   with_server(() => {
-    ann = sign_up("ann")
-    vocabulary = new_vocabulary(ann, new_team(ann))
+    Lab { ann, vocabulary, .. } = new_lab()
     for _ in 0..100 { _ = new_proposal(ann, vocabulary, "t+h") }
     expect try_proposing(ann, vocabulary, "t+h").text_at("error") == "over_quota"
     _ = ann.post("{vocabulary}/proposals/1/reject", "\{}")
@@ -104,8 +99,7 @@ test "only so many proposals may be open" {
 
 test "proposals that are made at once get their own numbers, and can't share the last place" {
   with_racing_server(() => {
-    ann = sign_up("ann")
-    vocabulary = new_vocabulary(ann, new_team(ann))
+    Lab { ann, vocabulary, .. } = new_lab()
     for _ in 0..98 { _ = new_proposal(ann, vocabulary, "t+h") }
     sessions = racers(["ann"; 4])
     replies = tasks.map_index(4, i => try_proposing(sessions[i], vocabulary, "t+h"))
@@ -117,8 +111,7 @@ test "proposals that are made at once get their own numbers, and can't share the
 
 test "approving a proposal publishes the next version, once" {
   with_server(() => {
-    ann = sign_up("ann")
-    vocabulary = new_vocabulary(ann, new_team(ann))
+    Lab { ann, vocabulary, .. } = new_lab()
     expect publish(ann, vocabulary, "t+h") == 1
 
     proposal = new_proposal(ann, vocabulary, "th+e i+n")
@@ -131,8 +124,7 @@ test "approving a proposal publishes the next version, once" {
 
 test "a proposal that no longer fits isn't published, and stays open" {
   with_server(() => {
-    ann = sign_up("ann")
-    vocabulary = new_vocabulary(ann, new_team(ann))
+    Lab { ann, vocabulary, .. } = new_lab()
     late = new_proposal(ann, vocabulary, "h+e t+he")
     _ = publish(ann, vocabulary, "t+h th+e")
 
@@ -146,8 +138,7 @@ test "a proposal that no longer fits isn't published, and stays open" {
 
 test "a proposal that's approved and rejected at once gets just one of those" {
   with_racing_server(() => {
-    ann = sign_up("ann")
-    vocabulary = new_vocabulary(ann, new_team(ann))
+    Lab { ann, vocabulary, .. } = new_lab()
     proposal = new_proposal(ann, vocabulary, "t+h")
     (sessions, actions) = (racers(["ann"; 2]), ["approve", "reject"])
     statuses = simulate(
@@ -164,8 +155,7 @@ test "a proposal that's approved and rejected at once gets just one of those" {
 
 test "of proposals that are approved at once, those that make the same token can't both win" {
   with_racing_server(() => {
-    ann = sign_up("ann")
-    vocabulary = new_vocabulary(ann, new_team(ann))
+    Lab { ann, vocabulary, .. } = new_lab()
     proposed = ["t+h th+e", "h+e t+he", "i+n"].map(text => new_proposal(ann, vocabulary, text))
     sessions = racers(["ann"; 4])
     statuses = simulate(
@@ -179,9 +169,7 @@ test "of proposals that are approved at once, those that make the same token can
 
 test "a proposal has to fit the latest version, and the refusal says where it doesn't" {
   with_server(() => {
-    ann = sign_up("ann")
-    vocabulary = new_vocabulary(ann, new_team(ann))
-    _ = publish(ann, vocabulary, "t+h")
+    Lab { ann, vocabulary, .. } = new_lab("t+h")
     for (text, code, field) in [
       ("in+g i+n", "unknown_input", "merges[0].left"),
       ("i+n th+ing", "unknown_input", "merges[1].right"),
@@ -200,8 +188,7 @@ test "a proposal has to fit the latest version, and the refusal says where it do
 test "whatever fails, an approval that's sent again under its key makes one whole version" {
   set_time_limit(5m)
   with_server(() => {
-    ann = sign_up("ann")
-    vocabulary = new_vocabulary(ann, new_team(ann))
+    Lab { ann, vocabulary, .. } = new_lab()
     proposal = new_proposal(ann, vocabulary, "t+h th+e")
 
     retrying = ann.with_header("idempotency-key", "k")
@@ -242,17 +229,6 @@ pub fn new_pruning(
 
 const six = "t+h th+e i+n in+g a+n the+n"
 
-// The scene gets the owner, the team, and a vocabulary whose first version is `six`.
-fn with_six(scene: fn(TestClient, Str, Str)) {
-  with_racing_server(() => {
-    ann = sign_up("ann")
-    team = new_team(ann)
-    vocabulary = new_vocabulary(ann, team)
-    _ = publish(ann, vocabulary, six)
-    scene(ann, team, vocabulary)
-  })
-}
-
 // Returns each merge's token and rank, with a star on those that weren't named.
 fn retracts_in(shown: Reply) -> Text {
   words = json.decode<List<ShownLoss>>(shown.json_at("retracts")).map(loss => {
@@ -268,7 +244,8 @@ fn is_refused(reply: Reply, code: Str) -> Bool {
 }
 
 test "a pruning and its replacements are shown for review, and published as one version" {
-  with_six((ann, team, vocabulary) => {
+  with_server(() => {
+    Lab { ann, team, vocabulary } = new_lab(six)
     bob = new_member(ann, team, "bob", "researcher")
     proposal = new_pruning(bob, vocabulary, "an in ing an", "o+n")
     expect ann.get(vocabulary).int_at("latest_version") == 1
@@ -288,7 +265,8 @@ test "a pruning and its replacements are shown for review, and published as one 
 }
 
 test "a proposal that retracts nothing is based on no version" {
-  with_six((ann, _, vocabulary) => {
+  with_server(() => {
+    Lab { ann, vocabulary, .. } = new_lab(six)
     shown = ann.get(new_pruning(ann, vocabulary, "", "o+n", with_dependents: true))
     expect shown.json_at("retracts") == "[]" and shown.int_at("retract_count") == 0
     expect shown.contains(`"based_on":null`) and not shown.contains("reviewed_by")
@@ -297,7 +275,8 @@ test "a proposal that retracts nothing is based on no version" {
 }
 
 test "a pruning's unnamed dependents are listed in a refusal, or else shown to the reviewer" {
-  with_six((ann, team, vocabulary) => {
+  with_server(() => {
+    Lab { ann, team, vocabulary } = new_lab(six)
     refused = try_pruning(ann, vocabulary, "then th")
     expect is_refused(refused, "has_dependents") and refused.int_at("version") == 1
     expect refused.json_at("dependents")
@@ -310,7 +289,8 @@ test "a pruning's unnamed dependents are listed in a refusal, or else shown to t
 }
 
 test "a pruning gets the first refusal that applies, and then takes no number" {
-  with_six((ann, _, vocabulary) => {
+  with_server(() => {
+    Lab { ann, vocabulary, .. } = new_lab(six)
     for (named, added, code, field) in [
       ("th zz t", "", "no_such_merge", "retract[1]"),
       ("an an t", "xy+z", "no_such_merge", "retract[2]"),
@@ -332,7 +312,8 @@ test "a pruning gets the first refusal that applies, and then takes no number" {
 }
 
 test "a proposal may make a token that it retracts again, but not keep its dependents" {
-  with_six((ann, _, vocabulary) => {
+  with_server(() => {
+    Lab { ann, vocabulary, .. } = new_lab(six)
     refused = try_pruning(ann, vocabulary, "the", "h+e t+he")
     expect is_refused(refused, "has_dependents")
     expect refused.int_at("dependents.size") == 1 and refused.int_at("dependents.0.rank") == 5
@@ -348,7 +329,8 @@ test "a proposal may make a token that it retracts again, but not keep its depen
 }
 
 test "a pruning is stale while a merge that its reviewer didn't see depends on it" {
-  with_six((ann, _, vocabulary) => {
+  with_server(() => {
+    Lab { ann, vocabulary, .. } = new_lab(six)
     proposal = new_pruning(ann, vocabulary, "in", with_dependents: true)
     expect publish(ann, vocabulary, "ing+s") == 2
     expect is_refused(approval(ann, proposal), "stale")
@@ -365,7 +347,8 @@ test "a pruning is stale while a merge that its reviewer didn't see depends on i
 }
 
 test "a pruning is stale once one of its merges is retracted, even if that's made again" {
-  with_six((ann, _, vocabulary) => {
+  with_server(() => {
+    Lab { ann, vocabulary, .. } = new_lab(six)
     proposal = new_pruning(ann, vocabulary, "an")
     expect retraction(ann, vocabulary, "an").int_at("number") == 2
     expect is_refused(approval(ann, proposal), "stale")
@@ -376,7 +359,8 @@ test "a pruning is stale once one of its merges is retracted, even if that's mad
 }
 
 test "a pruning's new merges are checked again at approval, unless it's stale" {
-  with_six((ann, _, vocabulary) => {
+  with_server(() => {
+    Lab { ann, vocabulary, .. } = new_lab(six)
     proposal = new_pruning(ann, vocabulary, "an", "o+n ing+s")
     _ = retraction(ann, vocabulary, "ing")
     refused = approval(ann, proposal)
@@ -389,7 +373,8 @@ test "a pruning's new merges are checked again at approval, unless it's stale" {
 }
 
 test "a pruning may leave nothing" {
-  with_six((ann, _, vocabulary) => {
+  with_server(() => {
+    Lab { ann, vocabulary, .. } = new_lab(six)
     proposal = new_pruning(ann, vocabulary, "th in an", with_dependents: true)
     expect approval(ann, proposal).body == `{"number":2,"merge_count":0,"added":0,"retracted":6}`
     expect downloaded(ann, vocabulary, 2) == ""
@@ -397,7 +382,8 @@ test "a pruning may leave nothing" {
 }
 
 test "a merge that's approved at the same time as a pruning never keeps a retracted input" {
-  with_six((ann, _, vocabulary) => {
+  with_racing_server(() => {
+    Lab { ann, vocabulary, .. } = new_lab(six)
     proposed = [new_pruning(ann, vocabulary, "an", "a+n"), new_proposal(ann, vocabulary, "an+d")]
     sessions = racers(["ann"; 2])
     statuses =
@@ -413,7 +399,8 @@ test "a merge that's approved at the same time as a pruning never keeps a retrac
 }
 
 test "of two prunings of one merge that are approved at once, just one wins" {
-  with_six((ann, _, vocabulary) => {
+  with_racing_server(() => {
+    Lab { ann, vocabulary, .. } = new_lab(six)
     proposed = ["a+n", "o+n"].map(added => new_pruning(ann, vocabulary, "an", added))
     sessions = racers(["ann"; 2])
     statuses =
@@ -427,7 +414,8 @@ test "of two prunings of one merge that are approved at once, just one wins" {
 }
 
 test "a pruning that's sent again under its key is saved once, and a refusal isn't remembered" {
-  with_six((ann, _, vocabulary) => {
+  with_server(() => {
+    Lab { ann, vocabulary, .. } = new_lab(six)
     retrying = ann.with_header("idempotency-key", "k")
     expect is_refused(try_pruning(retrying, vocabulary, "in"), "has_dependents")
     _ = retraction(ann, vocabulary, "ing")
@@ -440,7 +428,8 @@ test "a pruning that's sent again under its key is saved once, and a refusal isn
 
 test "whatever fails, a pruning's approval that's sent again makes one whole version" {
   set_time_limit(5m)
-  with_six((ann, _, vocabulary) => {
+  with_server(() => {
+    Lab { ann, vocabulary, .. } = new_lab(six)
     proposal = new_pruning(ann, vocabulary, "th", "o+n", with_dependents: true)
     retrying = ann.with_header("idempotency-key", "k")
     _ = simulate(() => approval(retrying, proposal))

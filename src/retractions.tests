@@ -1,13 +1,11 @@
 import tasks
 import server/scenarios { Reply, TestClient }
-import ./accounts { racers, sign_up }
-import ./lab { Lab, new_lab_with_bob }
+import ./accounts { racers }
+import ./lab { Lab, new_lab, new_lab_with_bob }
 import ./main { with_racing_server, with_server }
 import ./merges { token_of }
 import ./proposals { approval, new_proposal, publish, try_pruning }
-import ./teams { new_team }
 import ./versions { downloaded }
-import ./vocabularies { new_vocabulary }
 
 with scenarios
 
@@ -29,17 +27,9 @@ pub fn retraction(
   client.post("{vocabulary}/retractions", json.encode(wanted))
 }
 
-fn with_table(text: Str, scene: fn(TestClient, Str)) {
-  with_racing_server(() => {
-    ann = sign_up("ann")
-    vocabulary = new_vocabulary(ann, new_team(ann))
-    _ = publish(ann, vocabulary, text)
-    scene(ann, vocabulary)
-  })
-}
-
 test "a retraction renumbers the later ranks, and leaves the pinned version" {
-  with_table("t+h i+n th+e", (ann, vocabulary) => {
+  with_server(() => {
+    Lab { ann, vocabulary, .. } = new_lab("t+h i+n th+e")
     expect retraction(ann, vocabulary, "in").body
       == `{"number":2,"merge_count":2,"added":0,"retracted":1}`
     expect downloaded(ann, vocabulary, 2) == "t+h th+e"
@@ -53,7 +43,8 @@ test "a retraction renumbers the later ranks, and leaves the pinned version" {
 }
 
 test "a merge that others depend on is refused with a list of them, unless they're to go too" {
-  with_table("t+h i+n th+e the+n", (ann, vocabulary) => {
+  with_server(() => {
+    Lab { ann, vocabulary, .. } = new_lab("t+h i+n th+e the+n")
     refused = retraction(ann, vocabulary, "th")
     expect refused.status() == 409 and refused.text_at("error") == "has_dependents"
     expect refused.int_at("version") == 1 and refused.int_at("dependents.size") == 2
@@ -84,7 +75,8 @@ test "a direct retraction and a proposed one are refused in the same words" {
 }
 
 test "if_latest keeps a retraction from taking merges that its sender hasn't seen" {
-  with_table("t+h th+e", (ann, vocabulary) => {
+  with_server(() => {
+    Lab { ann, vocabulary, .. } = new_lab("t+h th+e")
     _ = publish(ann, vocabulary, "the+n")
     expect retraction(ann, vocabulary, "th", true, if_latest: 1).text_at("error") == "not_latest"
     expect retraction(ann, vocabulary, "th", true, if_latest: 2).status() == 201
@@ -93,7 +85,8 @@ test "if_latest keeps a retraction from taking merges that its sender hasn't see
 }
 
 test "a merge isn't both retracted and built on, when two people try at once" {
-  with_table("t+h", (ann, vocabulary) => {
+  with_racing_server(() => {
+    Lab { ann, vocabulary, .. } = new_lab("t+h")
     proposal = new_proposal(ann, vocabulary, "th+e")
     sessions = racers(["ann"; 2])
     statuses = simulate(only: [], () => tasks.map_index(2, i => {
@@ -111,7 +104,8 @@ test "a merge isn't both retracted and built on, when two people try at once" {
 
 test "whatever fails, a retraction that's sent again under its key makes one whole version" {
   set_time_limit(5m)
-  with_table("t+h i+n th+e", (ann, vocabulary) => {
+  with_server(() => {
+    Lab { ann, vocabulary, .. } = new_lab("t+h i+n th+e")
     retrying = ann.with_header("idempotency-key", "k")
     _ = simulate(() => retraction(retrying, vocabulary, "th", true))
     expect scenarios.becomes_true(

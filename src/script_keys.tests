@@ -2,6 +2,7 @@ import random
 import sim
 import server/scenarios { Reply, TestClient, as_user }
 import ./accounts { sign_up }
+import ./lab { Lab, new_lab }
 import ./main { with_server }
 import ./proposals { publish, try_proposing }
 import ./retractions { retraction }
@@ -24,9 +25,8 @@ pub fn script_with(key: Reply) -> TestClient {
 
 test "a key fetches its own team's versions, and does nothing else" {
   with_server(() => {
-    ann = sign_up("ann")
-    team = new_team(ann)
-    (vocabulary, elsewhere) = (new_vocabulary(ann, team), new_vocabulary(ann, new_team(ann)))
+    Lab { ann, team, vocabulary } = new_lab()
+    elsewhere = new_vocabulary(ann, new_team(ann))
     for each in [vocabulary, elsewhere] { _ = publish(ann, each, "t+h") }
     script = script_with(new_key(ann, team))
 
@@ -43,9 +43,7 @@ test "a key fetches its own team's versions, and does nothing else" {
 
 test "an owner makes a key with their password, and it works until it's revoked" {
   with_server(() => {
-    ann = sign_up("ann")
-    team = new_team(ann)
-    vocabulary = new_vocabulary(ann, team)
+    Lab { ann, team, vocabulary } = new_lab()
     (bo, cy) = (new_member(ann, team, "bo", "owner"), new_member(ann, team, "cy", "researcher"))
     expect new_key(cy, team).status() == 403
     expect new_key(bo, team, "a wrong password").status() == 403
@@ -73,10 +71,8 @@ fn makers(owner: TestClient, team: Str) -> Text {
 
 test "the list of keys says who made each, and whether they're still in the team" {
   with_server(() => {
-    ann = sign_up("ann")
-    team = new_team(ann)
-    (vocabulary, bob) = (new_vocabulary(ann, team), new_member(ann, team, "bob", "owner"))
-    _ = publish(ann, vocabulary, "t+h")
+    Lab { ann, team, vocabulary } = new_lab("t+h")
+    bob = new_member(ann, team, "bob", "owner")
     _ = new_team(bob)
 
     training = `{"label":"training","password":"a long password"}`

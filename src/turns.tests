@@ -7,7 +7,7 @@ import server/db
 import server/scenarios { Reply, TestClient }
 import server/test_db
 import ./accounts { sign_up }
-import ./lab { Lab, new_lab_with_bob }
+import ./lab { Lab, new_lab, new_lab_with_bob }
 import ./main { with_server }
 import ./merges { Merge }
 import ./proposals { approval, new_proposal, publish, try_proposing }
@@ -56,9 +56,9 @@ fn patient(client: TestClient) -> TestClient { client.with_timeout(10m) }
 
 test "writes that wait for one team's publication don't hold up another team's download" {
   with_server(() => {
-    (ann, bo) = (sign_up("ann"), sign_up("bo"))
-    (large, pinned) =
-      (new_vocabulary(ann, new_team(ann), "large"), new_vocabulary(bo, new_team(bo)))
+    Lab { ann, vocabulary: large, .. } = new_lab(name: "large")
+    bo = sign_up("bo")
+    pinned = new_vocabulary(bo, new_team(bo))
     _ = publish(bo, pinned, "i+n")
 
     while_approving(ann, new_proposal(ann, large, "t+h"), () => {
@@ -78,9 +78,9 @@ type Crowd = one_member | many_members | one_person_in_many_teams
 test "whoever's writes pile up, people outside their teams are answered at once" {
   set_time_limit(120s)
   with_server(() => {
-    (ann, bo) = (sign_up("ann"), sign_up("bo"))
-    (team, other_team) = (new_team(ann), new_team(bo))
-    large = new_vocabulary(ann, team, "large")
+    Lab { ann, team, vocabulary: large } = new_lab(name: "large")
+    bo = sign_up("bo")
+    other_team = new_team(bo)
 
     // That's more writes than the server has connections.
     crowd = each(Crowd.all)
@@ -114,12 +114,10 @@ test "whoever's writes pile up, people outside their teams are answered at once"
 
 test "every kind of write outwaits its team's longest publication" {
   with_server(() => {
-    (ann, bo) = (sign_up("ann"), patient(sign_up("bo")))
-    team = new_team(ann)
-    (large, small) = (new_vocabulary(ann, team, "large"), new_vocabulary(ann, team))
+    Lab { ann, team, vocabulary: small } = new_lab("t+h")
+    (bo, large) = (patient(sign_up("bo")), new_vocabulary(ann, team, "large"))
     expect give_role(ann, team, "bo", "owner") == 204
     _ = new_member(ann, team, "cy", "reader")
-    _ = publish(ann, small, "t+h")
     (key, proposal) = (new_key(ann, team), new_proposal(ann, small, "i+n"))
 
     while_approving(ann, new_proposal(ann, large, "t+h"), () => {
@@ -142,20 +140,11 @@ test "every kind of write outwaits its team's longest publication" {
 
 // ## Many busy teams
 
-// Returns a new team's owner, its job's client, and a vocabulary whose version 1 has t+h.
-fn new_job() -> (TestClient, TestClient, Text) {
-  ann = sign_up("ann")
-  team = new_team(ann)
-  vocabulary = new_vocabulary(ann, team)
-  _ = publish(ann, vocabulary, "t+h")
-  script = script_with(new_key(ann, team))
-  (ann, script, vocabulary)
-}
-
 test "a job's download isn't held up by seven busy teams, or by twelve" {
   set_time_limit(120s)
   with_server(() => {
-    (_, script, english) = new_job()
+    Lab { ann, team: quiet_team, vocabulary: english } = new_lab("t+h")
+    script = script_with(new_key(ann, quiet_team))
     busy = List.filled_by(each(7, 12), i => {
       owner = patient(sign_up("owner{i}"))
       team = new_team(owner)
@@ -187,7 +176,8 @@ test "however many teams are busy, reads are answered at once and every write su
 ) {
   set_time_limit(5m)
   with_server(() => {
-    (ann, script, english) = new_job()
+    Lab { ann, team: quiet_team, vocabulary: english } = new_lab("t+h")
+    script = script_with(new_key(ann, quiet_team))
     var rng = random.new(seed)
     people = List.filled_by(rng.between(1, 20), i => patient(sign_up("owner{i}")))
 
@@ -229,8 +219,8 @@ fn expect_created(calls: [(TestClient, Text, Text)]) {
 
 test "one busy team doesn't hold up even its own members' writes to another" {
   with_server(() => {
-    ann = sign_up("ann")
-    (large, other_team) = (new_vocabulary(ann, new_team(ann), "large"), new_team(ann))
+    Lab { ann, vocabulary: large, .. } = new_lab(name: "large")
+    other_team = new_team(ann)
     while_approving(ann, new_proposal(ann, large, "t+h"), () => {
       _ = tasks.all(
         () => tasks.map_index(4, _ => new_proposal(patient(ann), large, "e+r")),
@@ -255,9 +245,8 @@ pub fn upload(client: TestClient, vocabulary: Str, time: Duration) -> Reply {
 
 test "slow uploads don't put off revoking a key, or removing their sender, who then gets 404" {
   with_server(() => {
-    ann = sign_up("ann")
-    team = new_team(ann)
-    (english, bob) = (new_vocabulary(ann, team), new_member(ann, team, "bob", "researcher"))
+    Lab { ann, team, vocabulary: english } = new_lab()
+    bob = new_member(ann, team, "bob", "researcher")
     (key, hasty) = (new_key(ann, team), ann.with_timeout(1s))
     _ = publish(ann, english, "t+h")
 
@@ -315,9 +304,7 @@ test "a retraction may have 65,536 bytes, and a proposal more" {
 
 test "two researchers' slow uploads don't put off a review, and both are saved" {
   with_server(() => {
-    ann = sign_up("ann")
-    team = new_team(ann)
-    english = new_vocabulary(ann, team)
+    Lab { ann, team, vocabulary: english } = new_lab()
     researchers = ["bob", "cyd"].map(name => new_member(ann, team, name, "researcher"))
     first = new_proposal(ann, english, "t+h")
 
@@ -335,9 +322,8 @@ test "two researchers' slow uploads don't put off a review, and both are saved" 
 
 test "an upload has two minutes, and isn't waited for if its sender may not propose" {
   with_server(() => {
-    ann = sign_up("ann")
-    team = new_team(ann)
-    (english, reader) = (new_vocabulary(ann, team), new_member(ann, team, "cyd", "reader"))
+    Lab { ann, team, vocabulary: english } = new_lab()
+    reader = new_member(ann, team, "cyd", "reader")
     expect upload(ann, english, 115s).status() == 201
     expect upload(ann, english, 125s).status() == 408
 
@@ -350,9 +336,7 @@ test "an upload has two minutes, and isn't waited for if its sender may not prop
 
 test "a member who sends slowly can't put off their own removal" {
   with_server(() => {
-    ann = sign_up("ann")
-    team = new_team(ann)
-    vocabulary = new_vocabulary(ann, team)
+    Lab { ann, team, vocabulary } = new_lab()
     slow = new_member(ann, team, "bo", "researcher").with_slow_body(20m).with_timeout(4m)
     route = each("retractions", "proposals")
 

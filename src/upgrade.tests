@@ -1,7 +1,6 @@
 // Starts the server on what an older build left in the database.
 import json { Json }
 import sql
-import server/db { Schema }
 import server/scenarios { TestClient, kill, start }
 import server/test_db
 import ./accounts { sign_up }

@@ -2,6 +2,7 @@ import codec
 import server/scenarios { TestClient, kill, start }
 import ./accounts { sign_up }
 import ./database { send_directly }
+import ./lab { Lab, new_lab }
 import ./main { with_server }
 import ./proposals { approval, new_proposal, publish }
 import ./teams { new_member, new_team }
@@ -31,8 +32,7 @@ fn letters(hex: Str) -> Text {
 
 test "a version downloads as exactly this file, whatever its bytes" {
   with_server(() => {
-    ann = sign_up("ann")
-    vocabulary = new_vocabulary(ann, new_team(ann))
+    Lab { ann, vocabulary, .. } = new_lab()
     _ = ann.post(
       "{vocabulary}/proposals",
       `{"merges":[{"left":"00","right":"FF"},{"left":"2c","right":"00ff"}]}`,
@@ -48,10 +48,7 @@ test "a version downloads as exactly this file, whatever its bytes" {
 
 test "a version stays as it was after later ones and a restart, and only published ones exist" {
   with_server(() => {
-    ann = sign_up("ann")
-    team = new_team(ann)
-    vocabulary = new_vocabulary(ann, team)
-    _ = publish(ann, vocabulary, "t+h")
+    Lab { ann, team, vocabulary } = new_lab("t+h")
     _ = publish(ann, new_vocabulary(ann, team, "french"), "l+e")
     _ = publish(ann, vocabulary, "th+e i+n")
     kill()
@@ -67,9 +64,8 @@ test "a version stays as it was after later ones and a restart, and only publish
 
 test "a version names its proposer and its approver" {
   with_server(() => {
-    ann = sign_up("ann")
-    team = new_team(ann)
-    (vocabulary, bo) = (new_vocabulary(ann, team), new_member(ann, team, "bo", "researcher"))
+    Lab { ann, team, vocabulary } = new_lab()
+    bo = new_member(ann, team, "bo", "researcher")
     _ = approval(ann, new_proposal(bo, vocabulary, "t+h"))
 
     version = ann.get("{vocabulary}/versions/1")
@@ -92,9 +88,7 @@ test "two teams' vocabularies of one name have their own tables" {
 
 test "a table that breaks the rules isn't downloaded, if another program has published one" {
   with_server(() => {
-    ann = sign_up("ann")
-    vocabulary = new_vocabulary(ann, new_team(ann))
-    _ = publish(ann, vocabulary, "t+h")
+    Lab { ann, vocabulary, .. } = new_lab("t+h")
 
     // Version 2 adds in+g, whose input doesn't exist, or a second t+h.
     (left, right) = each(("696e", "67"), ("74", "68"))

@@ -1,7 +1,7 @@
 import tasks
 import server/scenarios { Reply, TestClient, kill, start }
 import ./accounts { racers, sign_up }
-import ./lab { new_lab_with_bob }
+import ./lab { Lab, new_lab, new_lab_with_bob }
 import ./main { with_racing_server, with_server }
 import ./proposals { approval, new_proposal, new_pruning, publish, try_proposing }
 import ./retractions { retraction }
@@ -32,9 +32,8 @@ test is_name {
 
 test "a vocabulary's name is unique in its team, and it starts with no version" {
   with_server(() => {
-    ann = sign_up("ann")
-    (team, other_team) = (new_team(ann), new_team(ann))
-    vocabulary = new_vocabulary(ann, team)
+    Lab { ann, team, vocabulary } = new_lab()
+    other_team = new_team(ann)
     expect ann.get(vocabulary).body == `{"name":"english","latest_version":0}`
     expect try_adding(ann, team, "english") == 409
     expect try_adding(ann, team, "no spaces") == 400
@@ -79,31 +78,35 @@ pub fn expect_held_by(holder: Str, reply: Reply) {
   expect reply.text_at("message").words().last() == holder
 }
 
-data Lab { ann: TestClient, bob: TestClient, cyd: TestClient, script: TestClient, team: Text }
+// A lab with an owner, a researcher, a reader and a key.
+data StaffedLab {
+  ann: TestClient,
+  bob: TestClient,
+  cyd: TestClient,
+  script: TestClient,
+  team: Text,
+}
 
-fn Lab.path(self, name: Str) -> Text { "{@team}/vocabularies/{name}" }
+// Its `french` is empty, and its `test2` has two versions and an open proposal.
+fn new_staffed_lab() -> StaffedLab {
+  (Lab { ann, team, vocabulary: test2 }, bob) = new_lab_with_bob("test2")
+  (cyd, script) = (new_member(ann, team, "cyd", "reader"), script_with(new_key(ann, team)))
+  _ = new_vocabulary(ann, team, "french")
+  _ = retraction(bob, test2, "in")
+  _ = new_pruning(bob, test2, "the", "a+n")
+  StaffedLab { ann, bob, cyd, script, team }
+}
+
+fn StaffedLab.path(self, name: Str) -> Text { "{@team}/vocabularies/{name}" }
 
 // Returns each listed vocabulary's name and latest version, as in "french:0 test2:2".
-fn Lab.listed(self) -> Text {
+fn StaffedLab.listed(self) -> Text {
   items = json.decode<List<Vocabulary>>(@cyd.get("{@team}/vocabularies").json_at("items"))
   items.map(item => "{item.name}:{item.latest_version}").join(" ")
 }
 
-// Its `french` is empty, and its `test2` has two versions and an open proposal.
-fn new_lab() -> Lab {
-  ann = sign_up("ann")
-  team = new_team(ann)
-  (bob, cyd) = (new_member(ann, team, "bob", "researcher"), new_member(ann, team, "cyd", "reader"))
-  _ = new_vocabulary(ann, team, "french")
-  test2 = new_vocabulary(ann, team, "test2")
-  _ = approval(ann, new_proposal(bob, test2, "t+h th+e i+n"))
-  _ = retraction(bob, test2, "in")
-  _ = new_pruning(bob, test2, "the", "a+n")
-  Lab { script: script_with(new_key(ann, team)), ann, bob, cyd, team }
-}
-
 // Returns the body of every read below a lab's `test2`, by one of its paths.
-fn Lab.contents(self, vocabulary: Str) -> List<Text> {
+fn StaffedLab.contents(self, vocabulary: Str) -> List<Text> {
   var paths: List<Text> = ["history", "proposals", "versions"]
   for number in 1..=2 {
     paths += ["proposals/{number}", "versions/{number}", "versions/{number}/merges.csv"]
@@ -118,7 +121,7 @@ fn Lab.contents(self, vocabulary: Str) -> List<Text> {
 
 test "a renamed vocabulary is listed once, in its new name's place" {
   with_server(() => {
-    lab = new_lab()
+    lab = new_staffed_lab()
     expect lab.listed() == "french:0 test2:2"
     reply = renaming(lab.ann, lab.path("test2"), "english")
     expect reply.status() == 200 and reply.body == `{"name":"english","latest_version":2}`
@@ -133,7 +136,7 @@ test "a renamed vocabulary is listed once, in its new name's place" {
 
 test "a renamed vocabulary has the versions, proposals and history that it had" {
   with_server(() => {
-    lab = new_lab()
+    lab = new_staffed_lab()
     before = lab.contents(lab.path("test2"))
     english = renamed(lab.ann, lab.path("test2"), "english")
     expect lab.contents(english) == before
@@ -161,7 +164,7 @@ test "a renamed vocabulary has the versions, proposals and history that it had" 
 
 test "an open proposal outlasts a rename, and the numbers go on" {
   with_server(() => {
-    lab = new_lab()
+    lab = new_staffed_lab()
     english = renamed(lab.ann, lab.path("test2"), "english")
     open = lab.cyd.get("{english}/proposals/2")
     expect open.text_at("status") == "open" and open.int_at("based_on") == 2
@@ -180,7 +183,7 @@ test "an open proposal outlasts a rename, and the numbers go on" {
 
 test "a rename that's refused, or is to the same name, changes nothing" {
   with_server(() => {
-    lab = new_lab()
+    lab = new_staffed_lab()
     (ann, test2) = (lab.ann, lab.path("test2"))
     before = lab.contents(test2)
 
@@ -200,7 +203,7 @@ test "a rename that's refused, or is to the same name, changes nothing" {
 
 test "only an owner renames, and other teams' names don't matter" {
   with_server(() => {
-    (lab, dan) = (new_lab(), sign_up("dan"))
+    (lab, dan) = (new_staffed_lab(), sign_up("dan"))
     test2 = lab.path("test2")
     for member in [lab.bob, lab.cyd] {
       refused = renaming(member, test2, "english")
@@ -221,7 +224,7 @@ test "only an owner renames, and other teams' names don't matter" {
 
 test "a rename can be sent again under its key, and a second one outlasts a restart" {
   with_server(() => {
-    lab = new_lab()
+    lab = new_staffed_lab()
     retrying = lab.ann.with_header("idempotency-key", "k")
     first = renaming(retrying, lab.path("french"), "fr")
     expect first.status() == 200 and first.body == `{"name":"fr","latest_version":0}`
@@ -254,7 +257,7 @@ test "after a rename, a proposal is repeated only under the name that it was sen
 
 test "a version that's pinned under a former name stays, since nothing else can take that name" {
   with_server(() => {
-    lab = new_lab()
+    lab = new_staffed_lab()
     before = lab.contents(lab.path("test2"))
     _ = renamed(lab.ann, renamed(lab.ann, lab.path("test2"), "english"), "en")
 
@@ -276,7 +279,7 @@ test "a version that's pinned under a former name stays, since nothing else can 
 
 test "a name stays taken even if its vocabulary gave it up before any proposal" {
   with_server(() => {
-    lab = new_lab()
+    lab = new_staffed_lab()
     (ann, french) = (lab.ann, lab.path("french"))
     fr = renamed(ann, renamed(ann, french, "typo"), "fr")
     for name in ["french", "typo"] {
@@ -293,7 +296,7 @@ test "a name stays taken even if its vocabulary gave it up before any proposal" 
 
 test "a first proposal that's still arriving goes to the vocabulary that it was sent to" {
   with_server(() => {
-    lab = new_lab()
+    lab = new_staffed_lab()
     german = new_vocabulary(lab.ann, lab.team, "german")
     (proposed, _) = tasks.all(
       () => upload(lab.bob, german, 8s),
@@ -311,7 +314,7 @@ test "a first proposal that's still arriving goes to the vocabulary that it was 
 
 test "a job that's waiting for a first version outlasts a rename" {
   with_server(() => {
-    lab = new_lab()
+    lab = new_staffed_lab()
     (ann, french) = (lab.ann, lab.path("french"))
     dutch = new_vocabulary(ann, lab.team, "dutch")
     proposal = new_proposal(lab.bob, french, "t+h")
@@ -334,7 +337,7 @@ test "a job that's waiting for a first version outlasts a rename" {
 
 test "a reviewer approves the proposal that they saw, though it was renamed before any version" {
   with_server(() => {
-    lab = new_lab()
+    lab = new_staffed_lab()
     seen = new_proposal(lab.bob, lab.path("french"), "l+e")
     fr = renamed(lab.ann, lab.path("french"), "fr")
     expect try_adding(lab.bob, lab.team, "french") == 409
@@ -349,7 +352,7 @@ test "a reviewer approves the proposal that they saw, though it was renamed befo
 test "of those who take one name at once, just one gets it" {
   set_time_limit(120s)
   with_racing_server(() => {
-    lab = new_lab()
+    lab = new_staffed_lab()
     sessions = racers(["ann", "ann", "bob"])
     statuses = simulate(only: [], () => tasks.map_index(3, i => match i {
       0 => renaming(sessions[i], lab.path("test2"), "english").status()
@@ -369,7 +372,7 @@ test "of those who take one name at once, just one gets it" {
 test "a first proposal that races a rename stays where it was made" {
   set_time_limit(120s)
   with_racing_server(() => {
-    lab = new_lab()
+    lab = new_staffed_lab()
     (french, sessions) = (lab.path("french"), racers(["ann", "bob"]))
     statuses = simulate(only: [], () => tasks.map_index(2, i => match i {
       0 => renaming(sessions[i], french, "fr").status()
@@ -386,7 +389,7 @@ test "a first proposal that races a rename stays where it was made" {
 test "an approval and a download that race a rename both succeed" {
   set_time_limit(120s)
   with_racing_server(() => {
-    lab = new_lab()
+    lab = new_staffed_lab()
     (test2, sessions) = (lab.path("test2"), racers(["ann", "bob", "cyd"]))
     _ = simulate(
       only: [],
@@ -409,7 +412,7 @@ test "an approval and a download that race a rename both succeed" {
 test "whatever fails, a rename that's sent again under its key is done whole" {
   set_time_limit(5m)
   with_server(() => {
-    lab = new_lab()
+    lab = new_staffed_lab()
     (name, listed) = each(("test2", "english:2 french:0"), ("french", "english:0 test2:2"))
     (vocabulary, retrying) = (lab.path(name), lab.ann.with_header("idempotency-key", "k"))
     _ = simulate(() => renaming(retrying, vocabulary, "english"))
