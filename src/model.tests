@@ -6,6 +6,7 @@ import random { Rng }
 import sim
 import server/scenarios { Reply, TestClient, kill, start }
 import ./accounts { sign_up }
+import ./checks { expect_refusal }
 import ./ledger { Rule, breaks_no_rule, model_without }
 import ./main { with_server }
 import ./script_keys { new_key, script_with }
@@ -188,10 +189,6 @@ fn Sender.post(self, path: Str, body: Str) -> Reply {
   }
 
   reply
-}
-
-fn expect_refusal(reply: Reply, code: Str) {
-  expect reply.status() == 409 and reply.text_at("error") == code
 }
 
 fn expect_published(reply: Reply, version: Version) {

@@ -1,6 +1,7 @@
 import tasks
 import server/scenarios { Reply, TestClient }
 import ./accounts { racers }
+import ./checks { expect_refusal, retry_through_faults }
 import ./lab { Lab, new_lab, new_lab_with_bob }
 import ./main { with_racing_server, with_server }
 import ./merges { merges_of, tokens_of }
@@ -129,8 +130,7 @@ test "a proposal that no longer fits isn't published, and stays open" {
     _ = publish(ann, vocabulary, "t+h th+e")
 
     refused = approval(ann, late)
-    expect refused.status() == 409 and refused.text_at("error") == "duplicate_token"
-    expect refused.text_at("field") == "merges[1]"
+    expect_refusal(refused, "duplicate_token", "merges[1]")
     expect ann.get(late).text_at("status") == "open"
     expect ann.get(vocabulary).int_at("latest_version") == 1
   })
@@ -177,8 +177,7 @@ test "a proposal has to fit the latest version, and the refusal says where it do
       ("th+e h+e t+he", "duplicate_token", "merges[2]"),
     ] {
       refused = try_proposing(ann, vocabulary, text)
-      expect refused.status() == 409
-      expect refused.text_at("error") == code and refused.text_at("field") == field
+      expect_refusal(refused, code, field)
     }
 
     expect ann.get("{vocabulary}/proposals").int_at("items.size") == 1
@@ -191,9 +190,7 @@ test "whatever fails, an approval that's sent again under its key makes one whol
     Lab { ann, vocabulary, .. } = new_lab()
     proposal = new_proposal(ann, vocabulary, "t+h th+e")
 
-    retrying = ann.with_header("idempotency-key", "k")
-    _ = simulate(() => approval(retrying, proposal))
-    expect scenarios.becomes_true(5m, () => approval(retrying, proposal).end is :status(201))
+    retry_through_faults(ann, 201, client => approval(client, proposal))
     expect ann.get(proposal).text_at("status") == "approved"
     expect ann.get("{vocabulary}/versions").int_at("items.size") == 1
     expect downloaded(ann, vocabulary, 1) == "t+h th+e"
@@ -239,10 +236,6 @@ fn retracts_in(shown: Reply) -> Text {
   words.join(" ")
 }
 
-fn is_refused(reply: Reply, code: Str) -> Bool {
-  reply.status() == 409 and reply.text_at("error") == code
-}
-
 test "a pruning and its replacements are shown for review, and published as one version" {
   with_server(() => {
     Lab { ann, team, vocabulary } = new_lab(six)
@@ -278,7 +271,8 @@ test "a pruning's unnamed dependents are listed in a refusal, or else shown to t
   with_server(() => {
     Lab { ann, team, vocabulary } = new_lab(six)
     refused = try_pruning(ann, vocabulary, "then th")
-    expect is_refused(refused, "has_dependents") and refused.int_at("version") == 1
+    expect_refusal(refused, "has_dependents")
+    expect refused.int_at("version") == 1
     expect refused.json_at("dependents")
       == `[{"rank":1,"left":"7468","right":"65","token":"746865"}]`
 
@@ -299,10 +293,10 @@ test "a pruning gets the first refusal that applies, and then takes no number" {
       ("an", "a+n i+n", "duplicate_token", "merges[1]"),
     ] {
       refused = try_pruning(ann, vocabulary, named, added)
-      expect is_refused(refused, code) and refused.text_at("field") == field
+      expect_refusal(refused, code, field)
     }
 
-    expect is_refused(try_pruning(ann, vocabulary, "th", "xy+z"), "has_dependents")
+    expect_refusal(try_pruning(ann, vocabulary, "th", "xy+z"), "has_dependents")
     for body in ["\{}", `{"merges":[],"retract":[]}`, `{"retract":["th"]}`, `{"retract":[""]}`] {
       expect ann.post("{vocabulary}/proposals", body).status() == 400
     }
@@ -315,7 +309,7 @@ test "a proposal may make a token that it retracts again, but not keep its depen
   with_server(() => {
     Lab { ann, vocabulary, .. } = new_lab(six)
     refused = try_pruning(ann, vocabulary, "the", "h+e t+he")
-    expect is_refused(refused, "has_dependents")
+    expect_refusal(refused, "has_dependents")
     expect refused.int_at("dependents.size") == 1 and refused.int_at("dependents.0.rank") == 5
 
     proposal = new_pruning(ann, vocabulary, "the", "h+e t+he", with_dependents: true)
@@ -333,7 +327,7 @@ test "a pruning is stale while a merge that its reviewer didn't see depends on i
     Lab { ann, vocabulary, .. } = new_lab(six)
     proposal = new_pruning(ann, vocabulary, "in", with_dependents: true)
     expect publish(ann, vocabulary, "ing+s") == 2
-    expect is_refused(approval(ann, proposal), "stale")
+    expect_refusal(approval(ann, proposal), "stale")
     expect ann.get(proposal).text_at("status") == "open"
 
     _ = retraction(ann, vocabulary, "ings")
@@ -351,9 +345,9 @@ test "a pruning is stale once one of its merges is retracted, even if that's mad
     Lab { ann, vocabulary, .. } = new_lab(six)
     proposal = new_pruning(ann, vocabulary, "an")
     expect retraction(ann, vocabulary, "an").int_at("number") == 2
-    expect is_refused(approval(ann, proposal), "stale")
+    expect_refusal(approval(ann, proposal), "stale")
     expect publish(ann, vocabulary, "a+n") == 3
-    expect is_refused(approval(ann, proposal), "stale")
+    expect_refusal(approval(ann, proposal), "stale")
     expect ann.post("{proposal}/reject", "\{}").status() == 204
   })
 }
@@ -364,10 +358,10 @@ test "a pruning's new merges are checked again at approval, unless it's stale" {
     proposal = new_pruning(ann, vocabulary, "an", "o+n ing+s")
     _ = retraction(ann, vocabulary, "ing")
     refused = approval(ann, proposal)
-    expect is_refused(refused, "unknown_input") and refused.text_at("field") == "merges[1].left"
+    expect_refusal(refused, "unknown_input", "merges[1].left")
 
     _ = publish(ann, vocabulary, "an+d")
-    expect is_refused(approval(ann, proposal), "stale")
+    expect_refusal(approval(ann, proposal), "stale")
     expect downloaded(ann, vocabulary, 3) == "t+h th+e i+n a+n the+n an+d"
   })
 }
@@ -417,7 +411,7 @@ test "a pruning that's sent again under its key is saved once, and a refusal isn
   with_server(() => {
     Lab { ann, vocabulary, .. } = new_lab(six)
     retrying = ann.with_header("idempotency-key", "k")
-    expect is_refused(try_pruning(retrying, vocabulary, "in"), "has_dependents")
+    expect_refusal(try_pruning(retrying, vocabulary, "in"), "has_dependents")
     _ = retraction(ann, vocabulary, "ing")
 
     proposal = new_pruning(retrying, vocabulary, "in")
@@ -431,9 +425,7 @@ test "whatever fails, a pruning's approval that's sent again makes one whole ver
   with_server(() => {
     Lab { ann, vocabulary, .. } = new_lab(six)
     proposal = new_pruning(ann, vocabulary, "th", "o+n", with_dependents: true)
-    retrying = ann.with_header("idempotency-key", "k")
-    _ = simulate(() => approval(retrying, proposal))
-    expect scenarios.becomes_true(5m, () => approval(retrying, proposal).end is :status(201))
+    retry_through_faults(ann, 201, client => approval(client, proposal))
     expect ann.get("{vocabulary}/versions").int_at("items.size") == 2
     expect downloaded(ann, vocabulary, 1) == six
     expect downloaded(ann, vocabulary, 2) == "i+n in+g a+n o+n"

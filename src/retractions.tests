@@ -1,6 +1,7 @@
 import tasks
 import server/scenarios { Reply, TestClient }
 import ./accounts { racers }
+import ./checks { expect_refusal, retry_through_faults }
 import ./lab { Lab, new_lab, new_lab_with_bob }
 import ./main { with_racing_server, with_server }
 import ./merges { token_of }
@@ -46,7 +47,7 @@ test "a merge that others depend on is refused with a list of them, unless they'
   with_server(() => {
     Lab { ann, vocabulary, .. } = new_lab("t+h i+n th+e the+n")
     refused = retraction(ann, vocabulary, "th")
-    expect refused.status() == 409 and refused.text_at("error") == "has_dependents"
+    expect_refusal(refused, "has_dependents")
     expect refused.int_at("version") == 1 and refused.int_at("dependents.size") == 2
     expect refused.json_at("dependents.0")
       == `{"rank":2,"left":"7468","right":"65","token":"746865"}`
@@ -106,12 +107,7 @@ test "whatever fails, a retraction that's sent again under its key makes one who
   set_time_limit(5m)
   with_server(() => {
     Lab { ann, vocabulary, .. } = new_lab("t+h i+n th+e")
-    retrying = ann.with_header("idempotency-key", "k")
-    _ = simulate(() => retraction(retrying, vocabulary, "th", true))
-    expect scenarios.becomes_true(
-      5m,
-      () => retraction(retrying, vocabulary, "th", true).end is :status(201),
-    )
+    retry_through_faults(ann, 201, client => retraction(client, vocabulary, "th", true))
     expect ann.get("{vocabulary}/versions").int_at("items.size") == 2
     expect downloaded(ann, vocabulary, 1) == "t+h i+n th+e"
     expect downloaded(ann, vocabulary, 2) == "i+n"

@@ -33,18 +33,18 @@ fn stall_large_vocabularies(time: Duration) {
   }
 }
 
-// Approves a proposal of a "large" vocabulary, which takes 90 s, longer than any real one does.
-// Runs `meanwhile` once that has begun.
-fn while_approving(client: TestClient, proposal: Str, meanwhile: concurrent fn()) {
+// Runs `approvals`, in which a "large" vocabulary's takes 90 s, longer than any real one does. Runs
+// `meanwhile` a second after they've begun.
+fn while_busy(approvals: concurrent fn(), meanwhile: concurrent fn()) {
   _ = tasks.all(
     () => stall_large_vocabularies(90s),
-    () => after(1s, () => {
-      _ = tasks.all(
-        () => { expect approval(patient(client), proposal).status() == 201 },
-        () => after(1s, meanwhile),
-      )
-    }),
+    () => after(1s, approvals),
+    () => after(2s, meanwhile),
   )
+}
+
+fn while_approving(client: TestClient, proposal: Str, meanwhile: concurrent fn()) {
+  while_busy(() => { expect approval(patient(client), proposal).status() == 201 }, meanwhile)
 }
 
 pub fn after(time: Duration, step: fn()) {
@@ -140,32 +140,40 @@ test "every kind of write outwaits its team's longest publication" {
 
 // ## Many busy teams
 
+// A client, a path and a body.
+type Post = (TestClient, Text, Text)
+
+// Sends them all at once.
+fn expect_created(posts: [Post]) {
+  _ = tasks.map(posts, ((client, path, body)) => { expect client.post(path, body).status() == 201 })
+}
+
+// Piles `later` up behind slow approvals, and runs `reads` beside them. Every write has to succeed.
+fn while_piled_up(approvals: [Post], later: [Post], reads: concurrent fn()) {
+  while_busy(
+    () => expect_created(approvals),
+    () => { _ = tasks.all(() => expect_created(later), () => reads()) },
+  )
+}
+
 test "a job's download isn't held up by seven busy teams, or by twelve" {
   set_time_limit(120s)
   with_server(() => {
     Lab { ann, team: quiet_team, vocabulary: english } = new_lab("t+h")
     script = script_with(new_key(ann, quiet_team))
-    busy = List.filled_by(each(7, 12), i => {
+    var approvals = List<Post>(), later = List<Post>()
+    for i in 0..each(7, 12) {
       owner = patient(sign_up("owner{i}"))
       team = new_team(owner)
-      proposal = new_proposal(owner, new_vocabulary(owner, team, "large"), "t+h")
-      (owner, team, proposal)
-    })
+      large = new_vocabulary(owner, team, "large")
+      approvals.push((owner, "{new_proposal(owner, large, "t+h")}/approve", "\{}"))
+      later.push((owner, "{team}/vocabularies", `{"name":"english"}`))
+    }
 
-    _ = tasks.map_index(4, part => match part {
-      0 => stall_large_vocabularies(90s)
-      1 => after(1s, () => {
-        _ = tasks.map(busy, ((owner, _, proposal)) => {
-          expect approval(owner, proposal).status() == 201
-        })
-      })
-      2 => after(2s, () => {
-        _ = tasks.map(busy, ((owner, team, _)) => new_vocabulary(owner, team))
-      })
-      else => for _ in 0..10 {
-        after(10s, () => {
-          expect downloaded(script.with_timeout(2s), english, 1) == "t+h"
-        })
+    while_piled_up(approvals, later, () => {
+      for _ in 0..10 {
+        _ = tasks.sleep(10s)
+        expect downloaded(script.with_timeout(2s), english, 1) == "t+h"
       }
     })
   })
@@ -182,12 +190,12 @@ test "however many teams are busy, reads are answered at once and every write su
     people = List.filled_by(rng.between(1, 20), i => patient(sign_up("owner{i}")))
 
     // Each team's first write is an approval. Some people own several teams.
-    var calls = List<(TestClient, Text, Text)>(), later = List<(TestClient, Text, Text)>()
+    var approvals = List<Post>(), later = List<Post>()
     for _ in 0..rng.between(1, 24) {
       owner = people[rng.below(people.size)]
       team = new_team(owner)
       large = new_vocabulary(owner, team, "large")
-      calls.push((owner, "{new_proposal(owner, large, "t+h")}/approve", "\{}"))
+      approvals.push((owner, "{new_proposal(owner, large, "t+h")}/approve", "\{}"))
       for number in 0..rng.below(4) {
         later.push(match rng.below(3) {
           0 => (owner, "{team}/vocabularies", json.object().put("name", "v{number}").finish())
@@ -198,23 +206,14 @@ test "however many teams are busy, reads are answered at once and every write su
     }
 
     hasty = ann.with_timeout(1s)
-    _ = tasks.map_index(4, part => match part {
-      0 => stall_large_vocabularies(90s)
-      1 => after(1s, () => expect_created(calls))
-      2 => after(2s, () => expect_created(later))
-      else => after(10s, () => {
-        expect script.with_timeout(1s).get("{english}/versions/1/merges.csv").status() == 200
-        for path in ["", "/versions", "/proposals", "/history"] {
-          expect hasty.get(english + path).status() == 200
-        }
-      })
+    while_piled_up(approvals, later, () => {
+      _ = tasks.sleep(8s)
+      expect script.with_timeout(1s).get("{english}/versions/1/merges.csv").status() == 200
+      for path in ["", "/versions", "/proposals", "/history"] {
+        expect hasty.get(english + path).status() == 200
+      }
     })
   })
-}
-
-// Has each client post its body to its path, all at once.
-fn expect_created(calls: [(TestClient, Text, Text)]) {
-  _ = tasks.map(calls, ((client, path, body)) => { expect client.post(path, body).status() == 201 })
 }
 
 test "one busy team doesn't hold up even its own members' writes to another" {

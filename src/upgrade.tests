@@ -25,8 +25,8 @@ fn new_owner() -> TestClient {
   ann
 }
 
-// The last build that counted retracted merges had this many migrations.
-const old_steps = 23
+// The last build that counted retracted merges toward the quotas had this many migrations.
+const steps_while_counting_retracted = 23
 
 // What it saved for 63 rounds, each of which added `long_merges` and then retracted them. It
 // refused a 64th.
@@ -70,7 +70,8 @@ data Item is Json {
 
 test "a vocabulary that an older build called full has room, and keeps its versions and history" {
   set_time_limit(5m)
-  test_db.run(main.main, Migrations.steps[..old_steps], inserts: [rounds], () => {
+  steps = Migrations.steps[..steps_while_counting_retracted]
+  test_db.run(main.main, steps, inserts: [rounds], () => {
     ann = new_owner()
     (vocabulary, merges) = ("/teams/tenant:old/vocabularies/english", long_merges())
     proposed = ann.post("{vocabulary}/proposals", json.object().put("merges", merges).finish())

@@ -1,6 +1,7 @@
 import tasks
 import server/scenarios { Reply, TestClient, kill, start }
 import ./accounts { racers, sign_up }
+import ./checks { expect_refusal, retry_through_faults }
 import ./lab { Lab, new_lab, new_lab_with_bob }
 import ./main { with_racing_server, with_server }
 import ./proposals { approval, new_proposal, new_pruning, publish, try_proposing }
@@ -74,7 +75,7 @@ pub fn renamed(owner: TestClient, vocabulary: Str, name: Str) -> Text {
 
 // `holder` is the current name of the vocabulary that has kept the name which was asked for.
 pub fn expect_held_by(holder: Str, reply: Reply) {
-  expect reply.status() == 409 and reply.text_at("error") == "name_taken"
+  expect_refusal(reply, "name_taken")
   expect reply.text_at("message").words().last() == holder
 }
 
@@ -250,7 +251,7 @@ test "after a rename, a proposal is repeated only under the name that it was sen
     repeat = try_proposing(retrying, english, "o+n")
     expect repeat.status() == 201 and repeat.body == first.body
     refused = try_proposing(retrying, en, "o+n")
-    expect refused.status() == 409 and refused.text_at("error") == "key_reused"
+    expect_refusal(refused, "key_reused")
     expect bob.get("{en}/proposals").int_at("items.size") == 2
   })
 }
@@ -414,12 +415,7 @@ test "whatever fails, a rename that's sent again under its key is done whole" {
   with_server(() => {
     lab = new_staffed_lab()
     (name, listed) = each(("test2", "english:2 french:0"), ("french", "english:0 test2:2"))
-    (vocabulary, retrying) = (lab.path(name), lab.ann.with_header("idempotency-key", "k"))
-    _ = simulate(() => renaming(retrying, vocabulary, "english"))
-    expect scenarios.becomes_true(
-      5m,
-      () => renaming(retrying, vocabulary, "english").end is :status(200),
-    )
+    retry_through_faults(lab.ann, 200, client => renaming(client, lab.path(name), "english"))
     expect lab.listed() == listed
     expect lab.cyd.get(lab.path("english")).text_at("name") == "english"
     expect downloaded(lab.script, lab.path("test2"), 2) == "t+h th+e"
