@@ -34,9 +34,7 @@ fn sheet_of(merges: [Merge]) -> csv.Writer {
 
   var sheet = csv.Writer.for_programs(',')
   header: List<Text> = ["rank", "left", "right", "token"]
-  prove csv.format_row(header, 4, ',') == "rank,left,right,token" by {
-    unfold csv.format_row(header, 4, ',') 5
-  }
+  prove csv.format_row(header, 4, ',') == "rank,left,right,token"
 
   sheet.write_row(header)
   for rank, merge in merges {

@@ -18,16 +18,6 @@ proof fn saving(all: [Placed], before: Stored, rows: [Placed], writes: Writes) {
 
   prove every at, row in before.rows { row_after(row, writes) == rows[at] }
   unloaded_rows_stay_out(all, before.latest, writes)
-  filter_join(
-    all.map(row => row_after(row, writes)),
-    writes.added,
-    row => is_in_force(row.entry, version),
-  )
-  filter_join(
-    before.rows.map(row => row_after(row, writes)),
-    writes.added,
-    row => is_in_force(row.entry, version),
-  )
 }
 
 proof fn loaded_rows(all: [Placed], version: Int) {
